@@ -1,0 +1,4 @@
+// Turns a base verb into the right English phrase, such as "has been sent", "didn't stop" or
+// "is she leaving".
+
+pub module
