@@ -1,0 +1,85 @@
+// Finds a verb's forms: from the list of irregular verbs if it's there, and otherwise by rule.
+
+import ./spelling
+
+// For "be", these are the forms that go with "he", "she" and "it".
+pub data Forms {
+  base: Text,
+  third_singular: Text,
+  past: Text,
+  past_participle: Text,
+  present_participle: Text,
+}
+
+// A line has a verb, its past and its past participle. If the spelling rules would get its "s" or
+// "ing" form wrong, those two follow. A regular verb such as "relay" is listed so that it isn't
+// read as a prefix and an irregular verb.
+const irregular_lines: [u8] = embed "irregular.txt"
+
+const irregular = read_list(irregular_lines.utf8() else panic("irregular.txt isn't UTF-8"))
+
+fn read_list(lines: Str) -> Map<Text, Forms> {
+  var list = Map<Text, Forms>()
+  for line in lines.lines() {
+    forms = match line.words().list() {
+      [base, past, past_participle] => Forms { ..regular(base), past, past_participle }
+      [base, past, past_participle, third_singular, present_participle] => {
+        Forms { base, third_singular, past, past_participle, present_participle }
+      }
+      else => panic("a line of irregular.txt doesn't have three words or five")
+    }
+
+    if list.has(forms.base) { panic("irregular.txt has a verb twice") }
+    list[forms.base] = forms
+  }
+
+  list
+}
+
+// Returns the forms of a base verb, which is one word in lower case.
+pub fn of(base: Str) -> Forms { look_up(base, irregular) }
+
+fn look_up(base: Str, list: Map<Text, Forms>) -> Forms {
+  claim if list.get(base) is some(listed) { result == listed }
+
+  if list.get(base) is some(listed) { return listed }
+
+  // Only the last part of "co-write" or "spoon-feed" is inflected.
+  last_part = base.cut_last('-').1 else base
+  if listed_stem(last_part, list) is some(stem) {
+    return stem.with_prefix(base.trim_suffix(stem.base))
+  }
+
+  regular(base)
+}
+
+// Finds the listed verb that a word is, or that it adds a prefix to, as "resend" does to "send".
+fn listed_stem(word: Str, list: Map<Text, Forms>) -> Forms? {
+  if list.get(word) is some(listed) { return listed }
+  for prefix in spelling.prefixes {
+    if word.strip_prefix(prefix) is some(stem) and list.get(stem) is some(listed) { return listed }
+  }
+
+  none
+}
+
+fn Forms.with_prefix(self, prefix: Str) -> Forms {
+  Forms {
+    base: "{prefix}{@base}",
+    third_singular: "{prefix}{@third_singular}",
+    past: "{prefix}{@past}",
+    past_participle: "{prefix}{@past_participle}",
+    present_participle: "{prefix}{@present_participle}",
+  }
+}
+
+fn regular(base: Str) -> Forms {
+  past = spelling.past(base)
+  Forms {
+    base,
+    third_singular: spelling.third_singular(base),
+    past,
+    past_participle: past,
+    present_participle: spelling.present_participle(base),
+  }
+}

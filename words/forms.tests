@@ -1,0 +1,59 @@
+// Each line has a verb's five forms, as a dictionary gives them.
+fn expect_forms(lines: Str) {
+  for line in lines.lines() {
+    Forms { base, third_singular, past, past_participle, present_participle } = of(line.cut(' ').0)
+    expect "{base} {third_singular} {past} {past_participle} {present_participle}" == line
+  }
+}
+
+test "listed forms beat the spelling rules" {
+  expect_forms("""
+    go goes went gone going
+    have has had had having
+    pay pays paid paid paying
+    put puts put put putting
+    fly flies flew flown flying
+    lie lies lay lain lying
+    begin begins began begun beginning
+    singe singes singed singed singeing
+    veto vetoes vetoed vetoed vetoing
+    stomach stomachs stomached stomached stomaching
+    """)
+}
+
+test "every form in the list is used as it's written" {
+  for line in irregular_lines.utf8_lossy().lines() {
+    listed = line.words().list()
+    forms = of(listed[0])
+    found = [
+      forms.base,
+      forms.past,
+      forms.past_participle,
+      forms.third_singular,
+      forms.present_participle,
+    ]
+    for at, form in listed { expect found[at] == form }
+  }
+}
+
+test "a prefix or a hyphen keeps a verb irregular" {
+  expect_forms("""
+    resend resends resent resent resending
+    rerun reruns reran rerun rerunning
+    undo undoes undid undone undoing
+    understand understands understood understood understanding
+    overwrite overwrites overwrote overwritten overwriting
+    upset upsets upset upset upsetting
+    co-write co-writes co-wrote co-written co-writing
+    re-upset re-upsets re-upset re-upset re-upsetting
+    spoon-feed spoon-feeds spoon-fed spoon-fed spoon-feeding
+    """)
+}
+
+test "a verb that only looks irregular is regular" {
+  for base in ["relay", "delay", "behave", "welcome", "heat", "repeat", "highlight", "resent"] {
+    expect of(base) == regular(base)
+  }
+}
+
+test "any text is its own base form" (base: Text) { expect of(base).base == base }
