@@ -1,0 +1,70 @@
+// Reads the verb that a caller gives, such as "send" or "pick up".
+
+import unicode
+import ./forms { Forms }
+
+// A verb with its forms worked out. Its particles are all the words after the first, with one space
+// between each two.
+pub type Verb { pub readonly forms: Forms, pub readonly particles: Text }
+
+pub type VerbError = blank | not_a_word(Text) | not_a_base_form(Text) | be_has_fixed_forms
+
+pub VerbError is Shown {
+  fn text(self) -> Text {
+    match self {
+      :blank => "the verb is blank"
+      :not_a_word(word) => "\"{word}\" isn't a word"
+      :not_a_base_form(word) => "\"{word}\" is a helping verb, and not a base form"
+      :be_has_fixed_forms => "the forms of \"be\" can't be replaced"
+    }
+  }
+}
+
+// The rules would turn these into "ised" and "musts". "Can" and "will" are missing because they're
+// ordinary verbs too, as in "she cans peaches".
+const helping_forms = [
+  "am", "is", "are", "was", "were", "been", "being", "has", "had", "having", "does", "did", "done",
+  "doing", "could", "may", "might", "must", "ought", "shall", "should", "would",
+]
+
+// Reads a base verb and any words that follow it, as in "stop", "pick up" or "look forward to".
+pub fn Verb.new(text: Str) -> Verb fails VerbError {
+  var words = unicode.words(text)
+  if words.size > 1 and words[0].equals_no_case_ascii("to") { _ = words.remove(0) }
+
+  first = words.first() else fail VerbError.blank
+  base = unicode.lower(checked_word(first))
+  if helping_forms.has(base) { fail VerbError.not_a_base_form(base) }
+  Verb { forms: forms.of(base), particles: words[1..].join(" ") }
+}
+
+// Makes a verb with forms of your own, for one that isn't listed or that has two senses, as in
+// `Verb.with_past("hang", "hanged", "hanged")`. Each form is one word, with no particles.
+pub fn Verb.with_past(text: Str, past: Str, past_participle: Str) -> Verb fails VerbError {
+  claim if succeeds {
+    result.forms.past == checked_word(past)
+      and result.forms.past_participle == checked_word(past_participle)
+  }
+
+  var verb = Verb.new(text)
+  if verb.is_be() { fail VerbError.be_has_fixed_forms }
+  verb.forms.past = checked_word(past)
+  verb.forms.past_participle = checked_word(past_participle)
+  verb
+}
+
+pub fn Verb.is_be(self) -> Bool { @forms.base == "be" }
+
+// A word has to end in a letter, or an ending would be added to punctuation, as in "stop!ed".
+// Accents are joined to their letters first, so that "sauté" is read the same however it's encoded.
+fn checked_word(text: Str) -> Text fails VerbError {
+  word = unicode.nfc(text)
+  chars = word.char_list()
+  ends_in_letter = chars.last() is some(last) and unicode.is_letter(last)
+  if not ends_in_letter or not chars.all(is_word_char) { fail VerbError.not_a_word(text) }
+  word
+}
+
+fn is_word_char(c: Char) -> Bool {
+  unicode.is_letter(c) or c.is_digit() or c is '-' | '\'' | '’'
+}

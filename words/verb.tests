@@ -1,0 +1,42 @@
+test "only the first word is inflected" {
+  verb = Verb.new("put up with")
+  expect verb.forms.present_participle == "putting" and verb.particles == "up with"
+  expect Verb.new("stop").particles == ""
+}
+
+test "spacing, capitals and a leading \"to\" make no difference" {
+  text = each(" give  up ", "give\tup\n", "give\u{a0}up", "Give up", "GIVE up", "to give up")
+  expect Verb.new(text) == Verb.new("give up")
+  expect Verb.new(text).forms.past == "gave"
+}
+
+expect Verb.new("e-mail Ann").particles == "Ann"
+expect Verb.new("3D-print").forms.past == "3d-printed"
+expect Verb.new("saute\u{301}").forms.present_participle == "sautéing"
+
+expect Verb.new(each("", " \n")) fails :blank
+expect Verb.new("stop! now") fails :not_a_word("stop!")
+expect Verb.new(each("42", "re-", "send_mail", "👍")) fails :not_a_word(_)
+expect Verb.new("Must go") fails :not_a_base_form("must")
+expect Verb.new(each("is", "were", "has", "did")) fails :not_a_base_form(_)
+
+test "a caller's forms beat both the list and the rules" {
+  hang = Verb.with_past("hang", "hanged", "hanged")
+  expect hang.forms.past == "hanged" and hang.forms.present_participle == "hanging"
+
+  burn = Verb.with_past("burn down", "burnt", "burnt")
+  expect burn.forms.past_participle == "burnt" and burn.particles == "down"
+}
+
+expect Verb.with_past("burn down", "burnt down", "burnt") fails :not_a_word("burnt down")
+expect Verb.with_past("burn", "burnt", "") fails :not_a_word("")
+expect Verb.with_past("be", "beed", "beed") fails :be_has_fixed_forms
+
+test "no word after the verb is lost or moved" (rest: Text) {
+  expect Verb.new("look {rest}").particles == unicode.words(rest).join(" ")
+}
+
+test "any text is either refused or has a base form" (text: Text) {
+  verb = Verb.new(text) catch _ { return }
+  expect not verb.forms.base.is_blank()
+}
