@@ -2,3 +2,74 @@
 // "is she leaving".
 
 pub module
+
+import ./grammar/chain
+import ./grammar/features as grammar
+import ./grammar/subject as subjects
+import ./words/forms
+import ./words/verb as verbs
+
+pub type Features = grammar.Features
+pub type Tense = grammar.Tense
+pub type Aspect = grammar.Aspect
+pub type Voice = grammar.Voice
+pub type Subject = subjects.Subject
+pub type Verb = verbs.Verb
+pub type Forms = forms.Forms
+pub type VerbError = verbs.VerbError
+
+// A request that English has no phrase for.
+pub table GrammarError | message: Str {
+  blank_subject        | "the subject is blank"
+  passive_of_be        | "\"be\" has no passive"
+}
+
+pub GrammarError is Shown {
+  fn text(self) -> Text { @message }
+}
+
+// A phrase, along with what it was built from.
+pub type Phrase {
+  pub readonly verb: Verb,
+  pub readonly subject: Subject,
+  pub readonly features: Features,
+}
+
+// Builds the phrase for a base verb, which may have particles after it, as "pick up" does.
+pub fn build(verb: Str, subject: Subject, features: Features = Features {}) -> Phrase
+    fails GrammarError | VerbError {
+  Phrase.new(Verb.new(verb), subject, features)
+}
+
+// Builds the phrase for a Verb, such as one that has forms of your own.
+pub fn Phrase.new(
+  take verb: Verb,
+  take subject: Subject,
+  features: Features = Features {},
+) -> Phrase fails GrammarError {
+  if refusal(verb, subject, features) is some(reason) { fail reason }
+  Phrase { verb, subject, features }
+}
+
+fn refusal(verb: Verb, subject: Subject, features: Features) -> GrammarError? {
+  if subject.words().is_empty() { return :blank_subject }
+  if verb.is_be() and features.voice == :passive { return :passive_of_be }
+  none
+}
+
+pub Phrase is Shown {
+  // The phrase without its subject, as in "has been sent".
+  fn text(self) -> Text { @words(shows_subject: false).join(" ") }
+}
+
+// The phrase with its subject, as in "it has been sent".
+pub fn Phrase.clause(self) -> Text { @words(shows_subject: true).join(" ") }
+
+fn Phrase.words(self, shows_subject: Bool) -> List<Str> {
+  agreement = subjects.agreement(@subject)
+  var words = List<Str>()
+  if shows_subject { words.push(@subject.words()) }
+  for link in chain.links(@features) { words.push(link.spell(@verb, agreement)) }
+  if not @verb.particles.is_empty() { words.push(@verb.particles) }
+  words
+}

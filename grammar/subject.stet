@@ -1,0 +1,33 @@
+// Who or what a phrase is about, and which verb forms go with that.
+
+import unicode
+
+// A pronoun, or any other words along with their number, as in `:plural("Ann and Bo")`.
+pub type Subject = i | you | he | she | it | we | they | singular(Text) | plural(Text)
+
+// English verbs only tell three kinds of subject apart: "am", "is" and "are".
+pub type Agreement = first_singular | third_singular | other
+
+pub fn Subject.words(self) -> Str {
+  match self {
+    :i => "I"
+    :you => "you"
+    :he => "he"
+    :she => "she"
+    :it => "it"
+    :we => "we"
+    :they => "they"
+    :singular(words) | :plural(words) => unicode.trim(words)
+  }
+}
+
+// A pronoun agrees as itself even when it's given as text, since a feed that puts "You" in place of
+// a name mustn't say "You has".
+pub fn agreement(subject: Subject) -> Agreement {
+  match subject.words().lower_ascii() {
+    "i" => :first_singular
+    "he" | "she" | "it" => :third_singular
+    "you" | "we" | "they" => :other
+    else => if subject is :plural(_) { :other } else { :third_singular }
+  }
+}

@@ -1,0 +1,66 @@
+fn clause(verb: Str, subject: Subject, features: Features) -> Text {
+  build(verb, subject, features).clause()
+}
+
+// The clause in the past, the present and the future.
+fn tenses(verb: Str, subject: Subject, features: Features) -> Text {
+  Tense.all.map(tense => clause(verb, subject, Features { ..features, tense })).join(", ")
+}
+
+// The clause for "I", "she" and "they".
+fn persons(verb: Str, features: Features) -> Text {
+  [Subject.i, Subject.she, Subject.they].map(subject => clause(verb, subject, features)).join(", ")
+}
+
+test "a phrase is shown with or without its subject" {
+  phrase = build("send", :singular("the parcel"), Features { aspect: :perfect, voice: :passive })
+  expect "{phrase}" == "has been sent"
+  expect phrase.clause() == "the parcel has been sent"
+}
+
+test "each tense and aspect, in the active voice" {
+  expect tenses("take", :she, Features {}) == "she took, she takes, she will take"
+  expect tenses("take", :she, Features { aspect: :progressive })
+    == "she was taking, she is taking, she will be taking"
+  expect tenses("take", :she, Features { aspect: :perfect })
+    == "she had taken, she has taken, she will have taken"
+  expect tenses("take", :she, Features { aspect: :perfect_progressive })
+    == "she had been taking, she has been taking, she will have been taking"
+}
+
+test "each tense and aspect, in the passive voice" {
+  passive = Features { voice: :passive }
+  expect tenses("take", :it, passive) == "it was taken, it is taken, it will be taken"
+  expect tenses("take", :it, Features { ..passive, aspect: :progressive })
+    == "it was being taken, it is being taken, it will be being taken"
+  expect tenses("take", :it, Features { ..passive, aspect: :perfect })
+    == "it had been taken, it has been taken, it will have been taken"
+  expect tenses("take", :it, Features { ..passive, aspect: :perfect_progressive })
+    == "it had been being taken, it has been being taken, it will have been being taken"
+}
+
+test "the first verb agrees with the subject" {
+  expect persons("try", Features {}) == "I try, she tries, they try"
+  expect persons("be", Features {}) == "I am, she is, they are"
+  expect persons("be", Features { tense: :past }) == "I was, she was, they were"
+  expect persons("have", Features { aspect: :perfect }) == "I have had, she has had, they have had"
+  expect clause("be", :you, Features { tense: :past }) == "you were"
+  expect clause("run", :plural("the dogs"), Features {}) == "the dogs run"
+}
+
+test "particles stay behind the main verb" {
+  expect tenses("pick up", :he, Features {}) == "he picked up, he picks up, he will pick up"
+  expect clause("pick it up", :he, Features { aspect: :progressive }) == "he is picking it up"
+  expect clause("do away with", :it, Features { voice: :passive }) == "it is done away with"
+  expect clause("be late", :we, Features { aspect: :perfect }) == "we have been late"
+}
+
+test "a caller's own forms are used" {
+  lie = Verb.with_past("lie", "lied", "lied")
+  expect Phrase.new(lie, :he, Features { aspect: :perfect }).text() == "has lied"
+  expect build("lie down", :he, Features { aspect: :perfect }).text() == "has lain down"
+}
+
+expect build("", :she) fails VerbError.blank
+expect build("go", :singular(" ")) fails GrammarError.blank_subject
+expect build("be", :she, Features { voice: :passive }) fails GrammarError.passive_of_be
