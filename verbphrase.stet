@@ -3,9 +3,9 @@
 
 pub module
 
-import ./grammar/chain
 import ./grammar/features as grammar
 import ./grammar/subject as subjects
+import ./grammar/wording
 import ./words/forms
 import ./words/verb as verbs
 
@@ -58,18 +58,14 @@ fn refusal(verb: Verb, subject: Subject, features: Features) -> GrammarError? {
 }
 
 pub Phrase is Shown {
-  // The phrase without its subject, as in "has been sent".
+  // The phrase without its subject, as in "has been sent". A question keeps its subject, since that
+  // stands inside it, as in "is she leaving".
   fn text(self) -> Text { @words(shows_subject: false).join(" ") }
 }
 
 // The phrase with its subject, as in "it has been sent".
 pub fn Phrase.clause(self) -> Text { @words(shows_subject: true).join(" ") }
 
-fn Phrase.words(self, shows_subject: Bool) -> List<Str> {
-  agreement = subjects.agreement(@subject)
-  var words = List<Str>()
-  if shows_subject { words.push(@subject.words()) }
-  for link in chain.links(@features) { words.push(link.spell(@verb, agreement)) }
-  if not @verb.particles.is_empty() { words.push(@verb.particles) }
-  words
+fn Phrase.words(self, shows_subject: Bool) -> List<Text> {
+  wording.words(@verb, @subject, @features, shows_subject)
 }

@@ -64,3 +64,39 @@ test "a caller's own forms are used" {
 expect build("", :she) fails VerbError.blank
 expect build("go", :singular(" ")) fails GrammarError.blank_subject
 expect build("be", :she, Features { voice: :passive }) fails GrammarError.passive_of_be
+
+const negative = Features { is_negative: true }
+const question = Features { is_question: true }
+
+test "negation follows the first verb" {
+  expect clause("send", :it, Features { ..negative, aspect: :perfect, voice: :passive })
+    == "it has not been sent"
+  expect tenses("give up", :we, Features { ..negative, aspect: :progressive })
+    == "we were not giving up, we are not giving up, we will not be giving up"
+}
+
+test "a question puts its subject after the first verb" {
+  phrase = build("leave", :she, Features { ..question, aspect: :progressive })
+  expect phrase.text() == "is she leaving" and phrase.clause() == "is she leaving"
+  expect clause("send", :plural("the bills"), Features {
+    ..question,
+    tense: :future,
+    voice: :passive,
+  }) == "will the bills be sent"
+
+  expect clause("leave", :she, Features { ..question, aspect: :perfect, is_negative: true })
+    == "has she not left"
+}
+
+test "\"do\" helps when there's no other helper" {
+  expect tenses("stop", :he, negative) == "he did not stop, he does not stop, he will not stop"
+  expect tenses("give up", :he, question) == "did he give up, does he give up, will he give up"
+  expect persons("go", question) == "do I go, does she go, do they go"
+}
+
+test "\"be\" needs no \"do\", but \"have\" and \"do\" as main verbs need one" {
+  expect persons("be", negative) == "I am not, she is not, they are not"
+  expect tenses("be late", :she, question) == "was she late, is she late, will she be late"
+  expect clause("have", :she, negative) == "she does not have"
+  expect clause("do", :she, question) == "does she do"
+}

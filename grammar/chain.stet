@@ -9,6 +9,7 @@ pub type Form = present | past | base | present_participle | past_participle
 // Each helper decides the form of the verb that follows it.
 pub table Helper | next_form: Form {
   will           | :base
+  do             | :base
   have           | :past_participle
   progressive_be | :present_participle
   passive_be     | :past_participle
@@ -17,14 +18,29 @@ pub table Helper | next_form: Form {
 pub type Role = helper(Helper) | main
 pub data Link { role: Role, form: Form }
 
+// Returns the verbs of a phrase as they're written, such as "has", "been" and "sent".
+pub fn spell(verb: Verb, agreement: Agreement, features: Features) -> List<Text> {
+  links(verb, features).map(link => copy link.spell(verb, agreement))
+}
+
 // Returns the helping verbs and then the main verb, each with the form that it takes.
-pub fn links(features: Features) -> List<Link> {
+pub fn links(verb: Verb, features: Features) -> List<Link> {
   claim result.size >= 1 and result[result.size - 1].role == :main
   claim every at in 0..result.size - 1 { result[at].role != :main }
   claim every at in 1..result.size { not result[at].form.shows_tense() }
 
+  // "Do" appears exactly when a question or a negative has no other helper or form of "be".
+  spec has_other =
+    verb.is_be() or result.any(link => link.role is :helper(helper) and helper != :do)
+  claim result.any(link => link.role == :helper(:do))
+    == ((features.is_negative or features.is_question) and not has_other)
+
   var chain = List<Link>(), form = first_form(features)
-  for helper in helpers(features) {
+  helping = helpers(verb, features)
+  for at, helper in helping {
+    invariant chain.size == at
+      and every done in 0..at { chain[done].role == :helper(helping[done]) }
+
     chain.push(Link { role: :helper(helper), form })
     form = helper.next_form
   }
@@ -35,12 +51,16 @@ pub fn links(features: Features) -> List<Link> {
 
 pub spec fn Form.shows_tense(self) -> Bool { self is :present | :past }
 
-fn helpers(features: Features) -> List<Helper> {
+fn helpers(verb: Verb, features: Features) -> List<Helper> {
   var found = List<Helper>()
   if features.tense == :future { found.push(:will) }
   if features.aspect.is_perfect { found.push(:have) }
   if features.aspect.is_progressive { found.push(:progressive_be) }
   if features.voice == :passive { found.push(:passive_be) }
+
+  // Only a helper or "be" can take a "not" or come before its subject.
+  needs_support = features.is_negative or features.is_question
+  if needs_support and found.is_empty() and not verb.is_be() { found.push(:do) }
   found
 }
 
@@ -49,9 +69,10 @@ fn first_form(features: Features) -> Form {
 }
 
 // Returns the link as it's written, when `verb` is the main verb.
-pub fn Link.spell(self, verb: Verb, agreement: Agreement) -> Str {
+fn Link.spell(self, verb: Verb, agreement: Agreement) -> Str {
   match @role {
     :helper(:will) => "will"
+    :helper(:do) => spell_do(@form, agreement)
     :helper(:have) => spell_have(@form, agreement)
     :helper(:progressive_be | :passive_be) => spell_be(@form, agreement)
     :main if verb.is_be() => spell_be(@form, agreement)
@@ -75,6 +96,14 @@ table spell_have(form: Form, agreement: Agreement) -> Str {
   :present or :base         | _               => "have"
   :past or :past_participle | _               => "had"
   :present_participle       | _               => "having"
+}
+
+table spell_do(form: Form, agreement: Agreement) -> Str {
+  :present            | :third_singular => "does"
+  :present or :base   | _               => "do"
+  :past               | _               => "did"
+  :present_participle | _               => "doing"
+  :past_participle    | _               => "done"
 }
 
 fn spell_main(verb: Verb, form: Form, agreement: Agreement) -> Str {

@@ -13,4 +13,10 @@ pub table Aspect      | is_perfect: Bool | is_progressive: Bool {
 pub type Voice = active | passive
 
 // The defaults ask for a plain statement, such as "sends".
-pub data Features { tense: Tense = :present, aspect: Aspect = :simple, voice: Voice = :active }
+pub data Features {
+  tense: Tense = :present,
+  aspect: Aspect = :simple,
+  voice: Voice = :active,
+  is_negative: Bool = false,
+  is_question: Bool = false,
+}
