@@ -13,6 +13,7 @@ pub type Features = grammar.Features
 pub type Tense = grammar.Tense
 pub type Aspect = grammar.Aspect
 pub type Voice = grammar.Voice
+pub type Mood = grammar.Mood
 pub type Subject = subjects.Subject
 pub type Verb = verbs.Verb
 pub type Forms = forms.Forms
@@ -22,6 +23,10 @@ pub type VerbError = verbs.VerbError
 pub table GrammarError | message: Str {
   blank_subject        | "the subject is blank"
   passive_of_be        | "\"be\" has no passive"
+  subjunctive_question | "a question can't be subjunctive"
+  imperative_question  | "a question can't be imperative"
+  imperative_tense     | "an imperative has to be in the present tense"
+  imperative_subject   | "an imperative's subject has to be \"you\""
 }
 
 pub GrammarError is Shown {
@@ -54,6 +59,13 @@ pub fn Phrase.new(
 fn refusal(verb: Verb, subject: Subject, features: Features) -> GrammarError? {
   if subject.words().is_empty() { return :blank_subject }
   if verb.is_be() and features.voice == :passive { return :passive_of_be }
+  if features.mood == :subjunctive and features.is_question { return :subjunctive_question }
+  if features.mood == :imperative {
+    if features.is_question { return :imperative_question }
+    if features.tense != :present { return :imperative_tense }
+    if not subject.is_you() { return :imperative_subject }
+  }
+
   none
 }
 
@@ -63,8 +75,10 @@ pub Phrase is Shown {
   fn text(self) -> Text { @words(shows_subject: false).join(" ") }
 }
 
-// The phrase with its subject, as in "it has been sent".
-pub fn Phrase.clause(self) -> Text { @words(shows_subject: true).join(" ") }
+// The phrase with its subject, as in "it has been sent". A command leaves its "you" unsaid.
+pub fn Phrase.clause(self) -> Text {
+  @words(shows_subject: @features.mood != :imperative).join(" ")
+}
 
 fn Phrase.words(self, shows_subject: Bool) -> List<Text> {
   wording.words(@verb, @subject, @features, shows_subject)

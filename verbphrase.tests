@@ -100,3 +100,59 @@ test "\"be\" needs no \"do\", but \"have\" and \"do\" as main verbs need one" {
   expect clause("have", :she, negative) == "she does not have"
   expect clause("do", :she, question) == "does she do"
 }
+
+const conditional = Features { mood: :conditional }
+const subjunctive = Features { mood: :subjunctive }
+const imperative = Features { mood: :imperative }
+
+test "the conditional" {
+  expect tenses("go", :she, conditional) == "she would have gone, she would go, she would go"
+  expect clause("go", :she, Features { ..conditional, tense: :past, aspect: :perfect })
+    == "she would have gone"
+  expect clause("send", :it, Features { ..conditional, voice: :passive, is_question: true })
+    == "would it be sent"
+}
+
+test "the subjunctive" {
+  expect tenses("go", :she, subjunctive) == "she went, she go, she were to go"
+  expect tenses("send", :it, Features { ..subjunctive, voice: :passive })
+    == "it were sent, it be sent, it were to be sent"
+  expect tenses("go", :she, Features { ..subjunctive, aspect: :perfect })
+    == "she had gone, she have gone, she were to have gone"
+  expect persons("be", Features { ..subjunctive, tense: :past }) == "I were, she were, they were"
+}
+
+test "the negative subjunctive" {
+  features = Features { ..subjunctive, is_negative: true }
+  expect tenses("go", :she, features) == "she did not go, she should not go, she were not to go"
+  expect tenses("be", :i, features) == "I were not, I should not be, I were not to be"
+}
+
+test "a command has no subject, and its negative always takes \"do\"" {
+  expect clause("give up", :you, imperative) == "give up"
+  expect clause("seat", :plural("You"), Features { ..imperative, voice: :passive }) == "be seated"
+
+  forbidding = Features { ..imperative, is_negative: true }
+  expect clause("give up", :you, forbidding) == "do not give up"
+  expect clause("be late", :you, forbidding) == "do not be late"
+  expect clause("fool", :you, Features { ..forbidding, voice: :passive }) == "do not be fooled"
+}
+
+test "a mood is refused where English lacks it" {
+  expect build("go", :she, Features {
+    ..subjunctive,
+    is_question: true,
+  }) fails GrammarError.subjunctive_question
+
+  expect build("go", :you, Features {
+    ..imperative,
+    is_question: true,
+  }) fails GrammarError.imperative_question
+
+  expect build("go", :you, Features {
+    ..imperative,
+    tense: each(:past, :future),
+  }) fails GrammarError.imperative_tense
+
+  expect build("go", :she, imperative) fails GrammarError.imperative_subject
+}

@@ -6,9 +6,14 @@ import ./subject { Agreement }
 
 pub type Form = present | past | base | present_participle | past_participle
 
-// Each helper decides the form of the verb that follows it.
+// Each helper decides the form of the verb that follows it. The "to" of "were to go" is no verb,
+// but it has a helper's place in the chain.
 pub table Helper | next_form: Form {
   will           | :base
+  would          | :base
+  should         | :base
+  were           | :base
+  to             | :base
   do             | :base
   have           | :past_participle
   progressive_be | :present_participle
@@ -20,7 +25,9 @@ pub data Link { role: Role, form: Form }
 
 // Returns the verbs of a phrase as they're written, such as "has", "been" and "sent".
 pub fn spell(verb: Verb, agreement: Agreement, features: Features) -> List<Text> {
-  links(verb, features).map(link => copy link.spell(verb, agreement))
+  // The subjunctive is the same for every subject: "if I were", "if she were".
+  shown: Agreement = if features.mood == :subjunctive { :other } else { agreement }
+  links(verb, features).map(link => copy link.spell(verb, shown))
 }
 
 // Returns the helping verbs and then the main verb, each with the form that it takes.
@@ -29,11 +36,18 @@ pub fn links(verb: Verb, features: Features) -> List<Link> {
   claim every at in 0..result.size - 1 { result[at].role != :main }
   claim every at in 1..result.size { not result[at].form.shows_tense() }
 
-  // "Do" appears exactly when a question or a negative has no other helper or form of "be".
+  // "Do" appears exactly when a question or a negative has no other helper or form of "be", or in a
+  // negative command.
+  spec has_do = result.any(link => link.role == :helper(:do))
   spec has_other =
     verb.is_be() or result.any(link => link.role is :helper(helper) and helper != :do)
-  claim result.any(link => link.role == :helper(:do))
-    == ((features.is_negative or features.is_question) and not has_other)
+
+  claim has_do
+    == if features.mood == :imperative {
+      features.is_negative
+    } else {
+      (features.is_negative or features.is_question) and not has_other
+    }
 
   var chain = List<Link>(), form = first_form(features)
   helping = helpers(verb, features)
@@ -52,26 +66,50 @@ pub fn links(verb: Verb, features: Features) -> List<Link> {
 pub spec fn Form.shows_tense(self) -> Bool { self is :present | :past }
 
 fn helpers(verb: Verb, features: Features) -> List<Helper> {
-  var found = List<Helper>()
-  if features.tense == :future { found.push(:will) }
-  if features.aspect.is_perfect { found.push(:have) }
+  var found = mood_helpers(features)
+
+  // "Would" has no past of its own, so it borrows the perfect's "have".
+  is_past_conditional = features.mood == :conditional and features.tense == :past
+  if features.aspect.is_perfect or is_past_conditional { found.push(:have) }
   if features.aspect.is_progressive { found.push(:progressive_be) }
   if features.voice == :passive { found.push(:passive_be) }
 
   // Only a helper or "be" can take a "not" or come before its subject.
-  needs_support = features.is_negative or features.is_question
+  needs_support = features.mood != :imperative and (features.is_negative or features.is_question)
   if needs_support and found.is_empty() and not verb.is_be() { found.push(:do) }
   found
 }
 
+// The helpers that show the mood or the future, which come before any others.
+fn mood_helpers(features: Features) -> List<Helper> {
+  match (features.mood, features.tense) {
+    (:indicative, :future) => [:will]
+    (:conditional, _) => [:would]
+    (:subjunctive, :future) => [:were, :to]
+
+    // "Not" can't follow a bare subjunctive or command, even "be". See the questions in NOTES.md.
+    (:subjunctive, :present) if features.is_negative => [:should]
+    (:imperative, _) if features.is_negative => [:do]
+    else => []
+  }
+}
+
 fn first_form(features: Features) -> Form {
-  if features.tense == :past { :past } else { :present }
+  match (features.mood, features.tense) {
+    (:imperative, _) | (:subjunctive, :present) => :base
+    (_, :past) => :past
+    else => :present
+  }
 }
 
 // Returns the link as it's written, when `verb` is the main verb.
 fn Link.spell(self, verb: Verb, agreement: Agreement) -> Str {
   match @role {
     :helper(:will) => "will"
+    :helper(:would) => "would"
+    :helper(:should) => "should"
+    :helper(:were) => "were"
+    :helper(:to) => "to"
     :helper(:do) => spell_do(@form, agreement)
     :helper(:have) => spell_have(@form, agreement)
     :helper(:progressive_be | :passive_be) => spell_be(@form, agreement)

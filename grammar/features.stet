@@ -12,11 +12,19 @@ pub table Aspect      | is_perfect: Bool | is_progressive: Bool {
 
 pub type Voice = active | passive
 
+// In the past, the present and the future, these give:
+// - indicative: "was", "is" and "will be"
+// - conditional: "would have been", "would be" and "would be"
+// - subjunctive: "were", "be" and "were to be"
+// - imperative: "be", in the present only
+pub type Mood = indicative | conditional | subjunctive | imperative
+
 // The defaults ask for a plain statement, such as "sends".
 pub data Features {
   tense: Tense = :present,
   aspect: Aspect = :simple,
   voice: Voice = :active,
+  mood: Mood = :indicative,
   is_negative: Bool = false,
   is_question: Bool = false,
 }

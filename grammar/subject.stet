@@ -21,6 +21,8 @@ pub fn Subject.words(self) -> Str {
   }
 }
 
+pub fn Subject.is_you(self) -> Bool { @words().equals_no_case_ascii("you") }
+
 // A pronoun agrees as itself even when it's given as text, since a feed that puts "You" in place of
 // a name mustn't say "You has".
 pub fn agreement(subject: Subject) -> Agreement {
