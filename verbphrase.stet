@@ -14,6 +14,7 @@ pub type Tense = grammar.Tense
 pub type Aspect = grammar.Aspect
 pub type Voice = grammar.Voice
 pub type Mood = grammar.Mood
+pub type Contractions = grammar.Contractions
 pub type Subject = subjects.Subject
 pub type Verb = verbs.Verb
 pub type Forms = forms.Forms

@@ -156,3 +156,47 @@ test "a mood is refused where English lacks it" {
 
   expect build("go", :she, imperative) fails GrammarError.imperative_subject
 }
+
+const contracted = Features { contractions: :everywhere }
+
+test "a negative is contracted" {
+  features = Features { ..negative, contractions: each(:negatives, :everywhere) }
+  expect build("stop", :he, Features { ..features, tense: :past }).text() == "didn't stop"
+  expect tenses("go", :she, features) == "she didn't go, she doesn't go, she won't go"
+  expect tenses("be", :we, features) == "we weren't, we aren't, we won't be"
+  expect tenses("go", :it, Features { ..features, aspect: :perfect })
+    == "it hadn't gone, it hasn't gone, it won't have gone"
+  expect clause("be late", :you, Features { ..features, mood: :imperative }) == "don't be late"
+}
+
+test "a contracted negative moves ahead of a question's subject" {
+  features = Features { ..contracted, is_negative: true, is_question: true, aspect: :progressive }
+  expect persons("go", features) == "aren't I going, isn't she going, aren't they going"
+}
+
+test "\"am\" keeps its \"not\" in a statement" {
+  expect clause("be", :i, Features { ..negative, contractions: :negatives }) == "I am not"
+
+  phrase = build("be", :i, Features { ..negative, contractions: :everywhere })
+  expect phrase.clause() == "I'm not" and phrase.text() == "am not"
+}
+
+test "a pronoun joins its helper" {
+  expect persons("go", Features { ..contracted, aspect: :progressive })
+    == "I'm going, she's going, they're going"
+  expect tenses("go", :we, Features { ..contracted, aspect: :perfect })
+    == "we'd gone, we've gone, we'll have gone"
+  expect tenses("be late", :he, contracted) == "he was late, he's late, he'll be late"
+  expect clause("go", :singular("You"), Features { ..contracted, mood: :conditional }) == "You'd go"
+}
+
+test "nothing else joins its subject" {
+  expect clause("have a dog", :she, contracted) == "she has a dog"
+  expect clause("will it", :they, contracted) == "they will it"
+  expect clause("be", :she, contracted) == "she is"
+  expect clause("go", :singular("Chris"), Features { ..contracted, aspect: :perfect })
+    == "Chris has gone"
+  expect clause("go", :she, Features { ..contracted, mood: :subjunctive, aspect: :perfect })
+    == "she have gone"
+  expect clause("go", :she, Features { tense: :future, contractions: :negatives }) == "she will go"
+}

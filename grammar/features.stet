@@ -19,6 +19,10 @@ pub type Voice = active | passive
 // - imperative: "be", in the present only
 pub type Mood = indicative | conditional | subjunctive | imperative
 
+// `negatives` gives "isn't" and "won't". `everywhere` also joins a pronoun to its verb, as in
+// "she's".
+pub type Contractions = off | negatives | everywhere
+
 // The defaults ask for a plain statement, such as "sends".
 pub data Features {
   tense: Tense = :present,
@@ -27,4 +31,5 @@ pub data Features {
   mood: Mood = :indicative,
   is_negative: Bool = false,
   is_question: Bool = false,
+  contractions: Contractions = :off,
 }

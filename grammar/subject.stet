@@ -23,13 +23,18 @@ pub fn Subject.words(self) -> Str {
 
 pub fn Subject.is_you(self) -> Bool { @words().equals_no_case_ascii("you") }
 
+pub fn Subject.is_pronoun(self) -> Bool { pronoun_agreement(@words().lower_ascii()) is not none }
+
 // A pronoun agrees as itself even when it's given as text, since a feed that puts "You" in place of
 // a name mustn't say "You has".
 pub fn agreement(subject: Subject) -> Agreement {
-  match subject.words().lower_ascii() {
-    "i" => :first_singular
-    "he" | "she" | "it" => :third_singular
-    "you" | "we" | "they" => :other
-    else => if subject is :plural(_) { :other } else { :third_singular }
-  }
+  if pronoun_agreement(subject.words().lower_ascii()) is some(found) { return found }
+  if subject is :plural(_) { :other } else { :third_singular }
+}
+
+table pronoun_agreement(word: Str) -> Agreement? {
+  "i"                     => :first_singular
+  "he" or "she" or "it"   => :third_singular
+  "you" or "we" or "they" => :other
+  else                    => none
 }

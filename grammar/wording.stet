@@ -1,4 +1,4 @@
-// Puts a phrase's words in order.
+// Puts a phrase's words in order, and contracts them.
 
 import ../words/verb { Verb }
 import ./chain
@@ -8,22 +8,67 @@ import ./subject as subjects { Subject }
 // A question always has its subject, and a statement has it if `shows_subject` is true.
 pub fn words(verb: Verb, subject: Subject, features: Features, shows_subject: Bool) -> List<Text> {
   verbs = chain.spell(verb, subjects.agreement(subject), features)
-  var phrase = opening(verbs[0], subject, features, shows_subject)
+  negated = contracted_negative(verbs[0], features)
+  first = negated else verbs[0]
+
+  var phrase: List<Text> = if features.is_question {
+    [first, subject.words()]
+  } else if not shows_subject {
+    [first]
+  } else if subject.is_pronoun()
+      and may_join_subject(verb, verbs, features)
+      and short_form(first) is some(short) {
+    ["{subject.words()}{short}"]
+  } else {
+    [subject.words(), first]
+  }
+
+  if features.is_negative and negated is none { phrase.push("not") }
   phrase.extend(verbs[1..])
   if not verb.particles.is_empty() { phrase.push(verb.particles) }
   phrase
 }
 
-// The first verb, with the subject and the negation that stand beside it.
-fn opening(first: Str, subject: Subject, features: Features, shows_subject: Bool) -> List<Text> {
-  var phrase: List<Text> = if features.is_question {
-    [first, subject.words()]
-  } else if shows_subject {
-    [subject.words(), first]
-  } else {
-    [first]
-  }
+// Returns the first verb joined to its "not", if that's wanted and English has a word for it.
+fn contracted_negative(first: Str, features: Features) -> Str? {
+  if not features.is_negative or features.contractions == :off { return none }
+  negative_form(first, features.is_question)
+}
 
-  if features.is_negative { phrase.push("not") }
-  phrase
+// There's no "amn't", so a question says "aren't I" and a statement keeps its "not".
+table negative_form(verb: Str, is_question: Bool) -> Str? {
+  "am"     | true => "aren't"
+  "is"     | _    => "isn't"
+  "are"    | _    => "aren't"
+  "was"    | _    => "wasn't"
+  "were"   | _    => "weren't"
+  "has"    | _    => "hasn't"
+  "have"   | _    => "haven't"
+  "had"    | _    => "hadn't"
+  "do"     | _    => "don't"
+  "does"   | _    => "doesn't"
+  "did"    | _    => "didn't"
+  "will"   | _    => "won't"
+  "would"  | _    => "wouldn't"
+  "should" | _    => "shouldn't"
+  _        | _    => none
+}
+
+// Only a helper or "be" is shortened, or "she has a dog" would become "she's a dog". It also needs
+// a word after it, since nobody says "here she's", and it can't be the subjunctive of "she have
+// gone".
+fn may_join_subject(verb: Verb, verbs: [Text], features: Features) -> Bool {
+  if features.contractions != :everywhere { return false }
+  if features.mood == :subjunctive and features.tense == :present { return false }
+  verbs.size > 1 or (verb.is_be() and (features.is_negative or not verb.particles.is_empty()))
+}
+
+table short_form(verb: Str) -> Str? {
+  "am"             => "'m"
+  "is" or "has"    => "'s"
+  "are"            => "'re"
+  "have"           => "'ve"
+  "had" or "would" => "'d"
+  "will"           => "'ll"
+  else             => none
 }
