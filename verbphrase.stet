@@ -40,6 +40,7 @@ pub type Phrase {
   pub readonly subject: Subject,
   pub readonly features: Features,
 }
+  claim refusal(@verb, @subject, @features) is none
 
 // Builds the phrase for a base verb, which may have particles after it, as "pick up" does.
 pub fn build(verb: Str, subject: Subject, features: Features = Features {}) -> Phrase
@@ -53,6 +54,18 @@ pub fn Phrase.new(
   take subject: Subject,
   features: Features = Features {},
 ) -> Phrase fails GrammarError {
+  spec is_sound_command =
+    (old subject).is_you() and features.tense == :present and not features.is_question
+
+  claim fails
+    == ((old subject).words().is_empty()
+      or ((old verb).is_be() and features.voice == :passive)
+      or (features.mood == :subjunctive and features.is_question)
+      or (features.mood == :imperative and not is_sound_command))
+  claim if succeeds {
+    result.verb == old verb and result.subject == old subject and result.features == features
+  }
+
   if refusal(verb, subject, features) is some(reason) { fail reason }
   Phrase { verb, subject, features }
 }
@@ -79,6 +92,16 @@ pub Phrase is Shown {
 // The phrase with its subject, as in "it has been sent". A command leaves its "you" unsaid.
 pub fn Phrase.clause(self) -> Text {
   @words(shows_subject: @features.mood != :imperative).join(" ")
+}
+
+// Returns the same phrase in another tense, so that "didn't stop" becomes "won't stop". This only
+// fails for a command, which has no past or future.
+pub fn Phrase.recast(self, tense: Tense) -> Phrase fails GrammarError {
+  claim fails == (@features.mood == :imperative and tense != :present)
+  claim if succeeds { result.verb == @verb and result.subject == @subject }
+  claim if succeeds { result.features == Features { ..@features, tense } }
+
+  Phrase.new(@verb, @subject, Features { ..@features, tense })
 }
 
 fn Phrase.words(self, shows_subject: Bool) -> List<Text> {

@@ -200,3 +200,23 @@ test "nothing else joins its subject" {
     == "she have gone"
   expect clause("go", :she, Features { tense: :future, contractions: :negatives }) == "she will go"
 }
+
+test "recasting rebuilds the chain for the new tense" {
+  phrase = build("stop by", :he, Features { ..contracted, tense: :past, is_negative: true })
+  expect phrase.text() == "didn't stop by"
+  expect phrase.recast(:present).text() == "doesn't stop by"
+  expect phrase.recast(:future).text() == "won't stop by"
+  expect phrase.recast(:future).recast(:past) == phrase
+}
+
+test "recasting tells apart phrases that are written alike" {
+  expect build("lay", :they).recast(:future).text() == "will lay"
+  expect build("lie", :they, Features { tense: :past }).recast(:future).text() == "will lie"
+}
+
+test "recasting keeps a caller's own forms" {
+  hang = Verb.with_past("hang", "hanged", "hanged")
+  expect Phrase.new(hang, :they).recast(:past).text() == "hanged"
+}
+
+expect build("go", :you, imperative).recast(:past) fails GrammarError.imperative_tense
