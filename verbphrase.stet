@@ -3,6 +3,8 @@
 
 pub module
 
+must only panic explicitly
+
 import ./grammar/features as grammar
 import ./grammar/subject as subjects
 import ./grammar/wording

@@ -25,6 +25,9 @@ pub data Link { role: Role, form: Form }
 
 // Returns the verbs of a phrase as they're written, such as "has", "been" and "sent".
 pub fn spell(verb: Verb, agreement: Agreement, features: Features) -> List<Text> {
+  claim result.size >= 1
+  claim verb.is_be() or verb.forms.has(result[result.size - 1])
+
   // The subjunctive is the same for every subject: "if I were", "if she were".
   shown: Agreement = if features.mood == :subjunctive { :other } else { agreement }
   links(verb, features).map(link => copy link.spell(verb, shown))

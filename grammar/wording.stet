@@ -7,6 +7,26 @@ import ./subject as subjects { Subject }
 
 // A question always has its subject, and a statement has it if `shows_subject` is true.
 pub fn words(verb: Verb, subject: Subject, features: Features, shows_subject: Bool) -> List<Text> {
+  spec spelled = chain.spell(verb, subjects.agreement(subject), features)
+  spec ending = spelled[1..] + if verb.particles.is_empty() { [] } else { [verb.particles] }
+
+  // Nothing comes between the later verbs, or between the last of them and the particles.
+  claim result.size > ending.size and result[result.size - ending.size..] == ending
+
+  // Before those come just the first verb, the subject and any "not", which follows that verb.
+  claim if features.contractions == :off {
+    first_at = if shows_subject and not features.is_question { 1 } else { 0 }
+    not_at = if shows_subject or features.is_question { 2 } else { 1 }
+
+    result[first_at] == spelled[0]
+      and (not_at == 1 or result[1 - first_at] == subject.words())
+      and if features.is_negative {
+        result[not_at] == "not" and result.size == not_at + 1 + ending.size
+      } else {
+        result.size == not_at + ending.size
+      }
+  }
+
   verbs = chain.spell(verb, subjects.agreement(subject), features)
   negated = contracted_negative(verbs[0], features)
   first = negated else verbs[0]
