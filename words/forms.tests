@@ -15,6 +15,7 @@ test "listed forms beat the spelling rules" {
     fly flies flew flown flying
     lie lies lay lain lying
     begin begins began begun beginning
+    shortcut shortcuts shortcut shortcut shortcutting
     singe singes singed singed singeing
     veto vetoes vetoed vetoed vetoing
     stomach stomachs stomached stomached stomaching
@@ -51,7 +52,9 @@ test "a prefix or a hyphen keeps a verb irregular" {
 }
 
 test "a verb that only looks irregular is regular" {
-  for base in ["relay", "delay", "behave", "welcome", "heat", "repeat", "highlight", "resent"] {
+  for base in [
+    "relay", "delay", "behave", "welcome", "heat", "repeat", "highlight", "resent", "reprove",
+  ] {
     expect of(base) == regular(base)
   }
 }

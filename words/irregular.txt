@@ -41,6 +41,7 @@ cling clung clung
 come came come
 cost cost cost
 creep crept crept
+crosscut crosscut crosscut crosscuts crosscutting
 cut cut cut
 deal dealt dealt
 dig dug dug
@@ -94,6 +95,7 @@ inset inset inset insets insetting
 interbreed interbred interbred
 interweave interwove interwoven
 jailbreak jailbroke jailbroken
+joyride joyrode joyridden
 keep kept kept
 kneel knelt knelt
 know knew known
@@ -104,6 +106,7 @@ lend lent lent
 let let let
 lie lay lain
 light lit lit
+lipread lipread lipread
 lose lost lost
 make made made
 mean meant meant
@@ -123,6 +126,7 @@ read read read
 refit refitted refitted
 relay relayed relayed
 rend rent rent
+reprove reproved reproved
 retread retreaded retreaded
 retrofit retrofitted retrofitted retrofits retrofitting
 rid rid rid
@@ -144,6 +148,7 @@ shed shed shed
 shine shone shone
 shoe shod shod
 shoot shot shot
+shortcut shortcut shortcut shortcuts shortcutting
 show showed shown
 shrink shrank shrunk
 shut shut shut

@@ -18,13 +18,15 @@ const onsets = Set.of(word_list("""
 // Spelling doesn't show stress, so these are listed: the verbs of several syllables that double
 // their last letter, and that aren't just a prefix and one syllable.
 const stressed_at_end = Set.of(word_list("""
-  abet abhor abut acquit admit airdrop allot annul aver backlog backstab backstop bebop bedim befit
-  befog bestir blacktop bootleg bootstrap catnap commit compel concur confer control corral debar
-  debug defer defog defrag demur deprogram deter diagram disbar disinter dispel dognap eavesdrop
-  embed emit enrol entrap equip excel expel extol format giftwrap handicap hobnob horsewhip hotswap
-  humbug imbed impel incur infer instil inter intermit jetlag kidnap kneecap leapfrog monogram
-  namedrop nonplus occur omit patrol permit program propel sandbag sidestep submit suntan transfer
-  transmit waterlog wiretap zigzag
+  abet abhor abut acquit admit airdrop allot annul aver backflip backlog backstab backstop bebop
+  bedim befit befog bestir blacktop bootleg bootstrap catnap commit compel concur confer control
+  corral costar deadpan debar debug defer defog defrag demur deprogram deter diagram disbar disinter
+  dispel distil dognap eavesdrop embed emit enrol enthral entrap enwrap equip excel expel extol
+  format fulfil geotag giftwrap handicap hashtag hobnob horsewhip hotswap humbug imbed impel incur
+  infer instil inter intermit jetlag keymap kidnap kneecap leapfrog liveblog microblog monogram
+  namedrop nonplus occur omit patrol permit photoshop program propel roundtrip sandbag screenshot
+  shadowban sidestep snapshot submit suntan teargas transfer transmit waterlog wiretap worship
+  zigzag
   """))
 
 // These look like a prefix and one syllable, but are stressed at the start.

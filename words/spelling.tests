@@ -67,7 +67,7 @@ test "one short syllable doubles its consonant" {
 test "a stressed last syllable doubles its consonant" {
   for base in word_list("""
     admit commit occur prefer refer regret rebel control equip format kidnap unpin retag unzip
-    overlap outwit misstep resubmit reformat unequip re-equip
+    overlap outwit misstep resubmit reformat unequip re-equip snapshot roundtrip
     """) {
     last = base.last_bytes(1)
     expect past(base) == "{base}{last}ed" and present_participle(base) == "{base}{last}ing"
