@@ -22,3 +22,22 @@
 5. My verb is the last in the chain, and its particles stay right behind it, in their order.
 6. Recasting a phrase changes its tense and nothing else, and recasting it back restores it.
 7. I'm told when English has no such phrase, and every other request gets its phrase.
+
+## Other rules
+- The verb's first word is put in lower case, and a "to" before it is dropped. Later words keep
+  their capitals, with one space between each two.
+- A verb's first word has only letters, digits, hyphens and apostrophes, and ends in a letter. Only
+  the part after its last hyphen is inflected.
+- A verb is taken to be in its base form, so "sent" gives "sented". Only the forms of helpers are
+  refused, since "found" and "saw" are base forms too.
+- "Can" and "will" are read as ordinary verbs, as in "cans peaches". There are no modal features.
+- A verb with two senses gets its irregular forms: "lay", "hung", "shone" and "borne".
+- "Have" as a main verb takes "do", as in "doesn't have", and is never shortened.
+- Any verb but "be" can be made passive, and any can be made progressive.
+- A pronoun that's given as text agrees and contracts as that pronoun, so `:singular("You")` gives
+  "You have".
+- A past conditional is the same with or without the perfect: "would have gone".
+- A negative is contracted in preference to a pronoun: "she isn't", and not "she's not". "Am not"
+  gives "I'm not", and "aren't I" in a question.
+- Only a pronoun joins its verb, only in `clause()`, and never as the last word: "she is".
+- Contractions use the ASCII apostrophe.

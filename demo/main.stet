@@ -1,0 +1,36 @@
+// A program that uses the package. It prints an activity feed, and then tells a story in two
+// tenses.
+
+import verbphrase { Features, Phrase, Subject, Verb }
+
+fn print_feed() {
+  done = Features { aspect: :perfect, voice: :passive }
+  events: List<(Subject, Text)> = [
+    (:singular("Your order"), "send out"),
+    (:plural("Two photos"), "tag"),
+    (:singular("Your password"), "reset"),
+  ]
+
+  for (subject, verb) in events {
+    Console.print("{verbphrase.build(verb, subject, done).clause()}.")
+  }
+}
+
+fn print_story() {
+  casual = Features { contractions: :everywhere }
+  lie = Verb.with_past("lie to him", "lied", "lied")  // Plain "lie" gives "lay" and "lain".
+  story = [
+    verbphrase.build("stop", :singular("The train"), Features { ..casual, is_negative: true }),
+    verbphrase.build("run away", :she, Features { ..casual, aspect: :progressive }),
+    Phrase.new(lie, :she, Features { ..casual, aspect: :perfect }),
+  ]
+
+  for tense in [verbphrase.Tense.present, verbphrase.Tense.past] {
+    Console.print("{story.map(phrase => phrase.recast(tense).clause()).join(", and ")}.")
+  }
+}
+
+fn main() {
+  print_feed()
+  print_story()
+}
