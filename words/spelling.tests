@@ -42,6 +42,7 @@ test "y becomes i after a consonant" {
 test "a silent e is dropped" {
   expect_forms("""
     like likes liked liking
+    axe axes axed axing
     argue argues argued arguing
     tie ties tied tying
     agree agrees agreed agreeing
@@ -74,11 +75,79 @@ test "a stressed last syllable doubles its consonant" {
   }
 }
 
+// These are written by hand and grouped by their endings. Don't make them from `stressed_at_end`,
+// or a slip would be in both.
+const doubled_pasts = word_list("""
+  acquitted admitted befitted committed emitted intermitted omitted permitted submitted transmitted
+  abetted abutted allotted formatted snapshotted
+  concurred demurred incurred occurred abhorred bestirred costarred debarred disbarred
+  averred conferred deferred deterred disinterred inferred interred transferred
+  compelled dispelled excelled expelled impelled propelled
+  annulled controlled corralled distilled enrolled enthralled extolled fulfilled instilled patrolled
+  backflipped equipped horsewhipped roundtripped worshipped sidestepped
+  airdropped backstopped bebopped blacktopped eavesdropped namedropped photoshopped
+  bootstrapped catnapped dognapped entrapped enwrapped giftwrapped handicapped hotswapped keymapped
+  kidnapped kneecapped wiretapped
+  backlogged befogged defogged leapfrogged liveblogged microblogged waterlogged
+  defragged geotagged hashtagged jetlagged sandbagged zigzagged bootlegged debugged humbugged
+  bedimmed deprogrammed diagrammed monogrammed programmed
+  deadpanned shadowbanned suntanned
+  backstabbed hobnobbed embedded imbedded nonplussed teargassed screenshotted
+  """)
+
+// Takes the doubled letter and the "ed" off.
+fn undoubled(past_form: Str) -> Text { past_form.first_bytes(past_form.size - 3) }
+
+test "a long verb that's stressed at its end doubles its consonant, even after a prefix" {
+  prefix = each("", "re", "co-")
+  for doubled in doubled_pasts {
+    base = "{prefix}{undoubled(doubled)}"
+    expect past(base) == "{prefix}{doubled}"
+    expect present_participle(base) == "{prefix}{doubled.trim_suffix("ed")}ing"
+  }
+}
+
+expect stressed_at_end == Set.of(doubled_pasts.map(undoubled))
+
+// There's a verb here for each cluster of consonants that can begin one. A few are made up.
+const clustered_verbs = word_list("""
+  blot brag chop chrom clip crop drop dwam flip fret glut gnar grab kram knit phub plan prop quit
+  rhyn scan schab schlep scrap ship shred skip slip smut snap spot split sprig squat stop strip swap
+  thin throb trim twin whip wrap
+  """)
+
+test "a prefix keeps a short verb's doubled consonant" {
+  prefix = each("auto", "fore", "mis", "out", "over", "pre", "re", "un", "under", "up")
+  for base in clustered_verbs + word_list("tag pin") {
+    expect past("{prefix}{base}") == "{prefix}{base}{base.last_bytes(1)}ed"
+  }
+}
+
+test "no other cluster can follow a prefix" {
+  expect onsets == Set.of(clustered_verbs.map(base => copy base.first_bytes(base.size - 2)))
+}
+
+test "each consonant but h, w, x and y can be doubled" {
+  for base in word_list("rob spec nod ref jog trek gel hum pin zip stir gas dot rev quiz") {
+    expect past(base) == "{base}{base.last_bytes(1)}ed"
+  }
+
+  for base in word_list("rah vow box key") { expect past(base) == "{base}ed" }
+}
+
+test "any consonant can begin a short verb" {
+  for base in word_list("""
+    bat cap dip fan gag hop jam kid lag mop nap pat quip rub sip tap vet wag yip zap
+    """) {
+    expect past(base) == "{base}{base.last_bytes(1)}ed"
+  }
+}
+
 test "no other consonant is doubled" {
   for base in word_list("""
     rain look help row mix oh dial quail visit open offer edit limit travel cancel develop benefit
     happen syphon début reckon render redden reap reel preen reason reopen revisit revel uncover
-    interpret unfollow reenter sync arc e-mail
+    interpret unfollow reenter sync arc e-mail mister resin
     """) {
     expect past(base) == "{base}ed" and present_participle(base) == "{base}ing"
   }

@@ -18,7 +18,17 @@ expect Verb.new(each("", " \n")) fails :blank
 expect Verb.new("stop! now") fails :not_a_word("stop!")
 expect Verb.new(each("42", "re-", "send_mail", "👍")) fails :not_a_word(_)
 expect Verb.new("Must go") fails :not_a_base_form("must")
-expect Verb.new(each("is", "were", "has", "did")) fails :not_a_base_form(_)
+
+test "every inflected form of a helper is refused, and so is each modal that's no ordinary verb" {
+  for word in """
+    am is are was were being been has had having does did doing done
+    could may might must ought shall should would
+    """.words() {
+    expect Verb.new(word) fails :not_a_base_form(_)
+  }
+}
+
+expect Verb.new(each("be", "have", "do", "can", "will", "need", "dare", "found", "saw")) succeeds
 
 test "a caller's forms beat both the list and the rules" {
   hang = Verb.with_past("hang", "hanged", "hanged")
