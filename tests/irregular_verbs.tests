@@ -29,6 +29,7 @@ const never_changing = """
   hurt hurts hurt hurt hurting
   input inputs input input inputting
   inset insets inset inset insetting
+  intercut intercuts intercut intercut intercutting
   let lets let let letting
   lipread lipreads lipread lipread lipreading
   offset offsets offset offset offsetting
@@ -41,6 +42,7 @@ const never_changing = """
   shed sheds shed shed shedding
   shortcut shortcuts shortcut shortcut shortcutting
   shut shuts shut shut shutting
+  sightread sightreads sightread sightread sightreading
   simulcast simulcasts simulcast simulcast simulcasting
   slit slits slit slit slitting
   split splits split split splitting
@@ -76,11 +78,14 @@ const one_past_form = """
   bleed bleeds bled bled bleeding
   breastfeed breastfeeds breastfed breastfed breastfeeding
   breed breeds bred bred breeding
+  crossbreed crossbreeds crossbred crossbred crossbreeding
   feed feeds fed fed feeding
   flee flees fled fled fleeing
+  inbreed inbreeds inbred inbred inbreeding
   interbreed interbreeds interbred interbred interbreeding
   lead leads led led leading
   speed speeds sped sped speeding
+  spoonfeed spoonfeeds spoonfed spoonfed spoonfeeding
   beseech beseeches besought besought beseeching
   bring brings brought brought bringing
   buy buys bought bought buying
@@ -111,6 +116,7 @@ const one_past_form = """
   win wins won won winning
   gainsay gainsays gainsaid gainsaid gainsaying
   inlay inlays inlaid inlaid inlaying
+  interlay interlays interlaid interlaid interlaying
   lay lays laid laid laying
   pay pays paid paid paying
   say says said said saying
@@ -124,6 +130,7 @@ const one_past_form = """
   stand stands stood stood standing
   withstand withstands withstood withstood withstanding
   babysit babysits babysat babysat babysitting
+  housesit housesits housesat housesat housesitting
   sit sits sat sat sitting
   spit spits spat spat spitting
   backslide backslides backslid backslid backsliding
@@ -157,12 +164,14 @@ const back_to_the_base = """
   become becomes became become becoming
   come comes came come coming
   run runs ran run running
+  speedrun speedruns speedran speedrun speedrunning
   """
 
 // The participle ends in the sound of n, and the past is another word.
 const ending_in_n = """
   arise arises arose arisen arising
   bestride bestrides bestrode bestridden bestriding
+  cowrite cowrites cowrote cowritten cowriting
   drive drives drove driven driving
   ghostwrite ghostwrites ghostwrote ghostwritten ghostwriting
   handwrite handwrites handwrote handwritten handwriting
@@ -172,8 +181,11 @@ const ending_in_n = """
   smite smites smote smitten smiting
   stride strides strode stridden striding
   strive strives strove striven striving
+  typewrite typewrites typewrote typewritten typewriting
   write writes wrote written writing
+  backbite backbites backbit backbitten backbiting
   bite bites bit bitten biting
+  frostbite frostbites frostbit frostbitten frostbiting
   hide hides hid hidden hiding
   awake awakes awoke awoken awaking
   bespeak bespeaks bespoke bespoken bespeaking
@@ -242,6 +254,7 @@ const odd_spellings = """
   torpedo torpedoes torpedoed torpedoed torpedoing
   veto vetoes vetoed vetoed vetoing
   zero zeroes zeroed zeroed zeroing
+  ante antes anted anted anteing
   binge binges binged binged bingeing
   singe singes singed singed singeing
   tinge tinges tinged tinged tingeing

@@ -1,6 +1,8 @@
+ante anted anted antes anteing
 arise arose arisen
 awake awoke awoken
 babysit babysat babysat babysits babysitting
+backbite backbit backbitten
 backslide backslid backslid
 be was been is being
 bear bore borne
@@ -40,7 +42,9 @@ choose chose chosen
 cling clung clung
 come came come
 cost cost cost
+cowrite cowrote cowritten
 creep crept crept
+crossbreed crossbred crossbred
 crosscut crosscut crosscut crosscuts crosscutting
 cut cut cut
 deal dealt dealt
@@ -71,6 +75,7 @@ forgo forwent forgone forgoes forgoing
 forsake forsook forsaken
 forswear forswore forsworn
 freeze froze frozen
+frostbite frostbit frostbitten
 gainsay gainsaid gainsaid
 get got gotten
 ghostwrite ghostwrote ghostwritten
@@ -88,11 +93,15 @@ hew hewed hewn
 hide hid hidden
 hit hit hit
 hold held held
+housesit housesat housesat housesits housesitting
 hurt hurt hurt
+inbreed inbred inbred
 inlay inlaid inlaid
 input input input inputs inputting
 inset inset inset insets insetting
 interbreed interbred interbred
+intercut intercut intercut intercuts intercutting
+interlay interlaid interlaid
 interweave interwove interwoven
 jailbreak jailbroke jailbroken
 joyride joyrode joyridden
@@ -152,6 +161,7 @@ shortcut shortcut shortcut shortcuts shortcutting
 show showed shown
 shrink shrank shrunk
 shut shut shut
+sightread sightread sightread
 sightsee sightsaw sightseen
 simulcast simulcast simulcast
 sing sang sung
@@ -169,11 +179,13 @@ sortie sortied sortied sorties sortieing
 sow sowed sown
 speak spoke spoken
 speed sped sped
+speedrun speedran speedrun speedruns speedrunning
 spellbind spellbound spellbound
 spend spent spent
 spin spun spun
 spit spat spat
 split split split
+spoonfeed spoonfed spoonfed
 spread spread spread
 spring sprang sprung
 stand stood stood
@@ -208,6 +220,7 @@ tread trod trodden
 troubleshoot troubleshot troubleshot
 typecast typecast typecast
 typeset typeset typeset typesets typesetting
+typewrite typewrote typewritten
 veto vetoed vetoed vetoes vetoing
 wake woke woken
 waylay waylaid waylaid

@@ -18,15 +18,16 @@ const onsets = Set.of(word_list("""
 // Spelling doesn't show stress, so these are listed: the verbs of several syllables that double
 // their last letter, and that aren't just a prefix and one syllable.
 const stressed_at_end = Set.of(word_list("""
-  abet abhor abut acquit admit airdrop allot annul aver backflip backlog backstab backstop bebop
-  bedim befit befog bestir blacktop bootleg bootstrap catnap commit compel concur confer control
-  corral costar deadpan debar debug defer defog defrag demur deprogram deter diagram disbar disinter
-  dispel distil dognap eavesdrop embed emit enrol enthral entrap enwrap equip excel expel extol
-  format fulfil geotag giftwrap handicap hashtag hobnob horsewhip hotswap humbug imbed impel incur
-  infer instil inter intermit jetlag keymap kidnap kneecap leapfrog liveblog microblog monogram
-  namedrop nonplus occur omit patrol permit photoshop program propel roundtrip sandbag screenshot
-  shadowban sidestep snapshot submit suntan teargas transfer transmit waterlog wiretap worship
-  zigzag
+  abet abhor abut acquit admit airdrop allot annul aver backflip backlog backstab backstop barhop
+  bebop bedim befit befog besot bestir bitmap blacktop bobsled bootleg bootstrap catnap chitchat
+  commit compel concur confer control corral costar deadpan debar debug decommit decontrol defer
+  defog defrag demur deprogram deter diagram disbar disinter dispel distil dogleg dognap eavesdrop
+  embed emit enrol enthral entrap enwrap equip excel expel extol format fulfil geotag giftwrap
+  handicap hashtag hobnob horsewhip hotdog hotswap humbug imbed impel incur infer instil inter
+  intermit jetlag jitterbug keymap kidnap kneecap leapfrog liveblog lollygag microblog monogram
+  namedrop nonplus occur omit patrol permit photoshop program propel ramrod roundtrip sandbag
+  screenshot shadowban sharecrop shotgun shrinkwrap sideslip sidestep snapshot submit subset sunset
+  suntan teargas transfer transmit waterlog wiretap workshop worship zigzag
   """))
 
 // These look like a prefix and one syllable, but are stressed at the start.

@@ -93,6 +93,9 @@ const doubled_pasts = word_list("""
   bedimmed deprogrammed diagrammed monogrammed programmed
   deadpanned shadowbanned suntanned
   backstabbed hobnobbed embedded imbedded nonplussed teargassed screenshotted
+  besotted chitchatted decommitted subsetted sunsetted bobsledded ramrodded shotgunned decontrolled
+  barhopped bitmapped sharecropped shrinkwrapped sideslipped workshopped
+  doglegged hotdogged jitterbugged lollygagged
   """)
 
 // Takes the doubled letter and the "ed" off.
