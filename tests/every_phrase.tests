@@ -109,11 +109,10 @@ fn model_chain(verb: Sample, subject: Str, features: Features) -> Text {
 }
 
 // Returns the phrase's text and its clause.
-fn model(verb: Sample, subject: Str, features: Features) -> (Text, Text) {
+fn model(verb: Sample, particles: Str, subject: Str, features: Features) -> (Text, Text) {
   chain = model_chain(verb, subject, features)
   first = chain.cut(' ').0
-  rest =
-    "{if features.is_negative { " not" } else { "" }}{chain.trim_prefix(first)}{verb.particles}"
+  rest = "{if features.is_negative { " not" } else { "" }}{chain.trim_prefix(first)}{particles}"
   if features.is_question {
     return ("{first} {subject}{rest}", "{first} {subject}{rest}")
   }
@@ -124,7 +123,8 @@ fn model(verb: Sample, subject: Str, features: Features) -> (Text, Text) {
 
 test "every phrase matches the model, and just the impossible ones are refused" {
   verb = each(Sample.all)
-  written = "{verb.name}{verb.particles}"
+  particles = each(verb.particles, "")
+  written = "{verb.name}{particles}"
   for (subject, name) in subjects {
     for features in all_features() {
       if not is_english(verb, name, features) {
@@ -133,7 +133,7 @@ test "every phrase matches the model, and just the impossible ones are refused" 
       }
 
       phrase = verbphrase.build(written, subject, features)
-      expect (phrase.text(), phrase.clause()) == model(verb, name, features)
+      expect (phrase.text(), phrase.clause()) == model(verb, particles, name, features)
     }
   }
 }
@@ -143,14 +143,17 @@ test "a recast phrase reads as if it had been built in that tense" {
   for features in all_features().filter(features => is_english(verb, "she", features)) {
     phrase = verbphrase.build("{verb.name}{verb.particles}", :she, features)
     for tense in Tense.all {
-      expect phrase.recast(tense).clause() == model(verb, "she", Features { ..features, tense }).1
+      expect phrase.recast(tense).clause()
+        == model(verb, verb.particles, "she", Features { ..features, tense }).1
     }
   }
 }
 
-// Returns the ways to write a clause out in full. There are two if it has "'s" or "'d".
-fn expansions(clause: Str, subject: Str) -> List<Text> {
-  plain = clause
+// Writes a clause out in full. A reader tells "'s" and "'d" apart by the verbs that follow, and
+// this does so by the features that chose those verbs.
+fn expanded(clause: Str, subject: Str, features: Features) -> Text {
+  is_perfect = features.aspect is :perfect | :perfect_progressive
+  clause
     .replace("aren't I", "am I not")
     .replace("won't", "willn't")
     .replace("n't {subject} ", " {subject} not ")
@@ -159,11 +162,8 @@ fn expansions(clause: Str, subject: Str) -> List<Text> {
     .replace("'re", " are")
     .replace("'ve", " have")
     .replace("'ll", " will")
-
-  [
-    plain.replace("'s", " is").replace("'d", " had"),
-    plain.replace("'s", " has").replace("'d", " would"),
-  ]
+    .replace("'s", if is_perfect { " has" } else { " is" })
+    .replace("'d", if features.mood == :conditional { " would" } else { " had" })
 }
 
 test "a contraction changes no word, and leaves no \"not\" but that of \"am not\"" {
@@ -171,15 +171,78 @@ test "a contraction changes no word, and leaves no \"not\" but that of \"am not\
   contractions = each(Contractions.negatives, Contractions.everywhere)
   for (subject, name) in subjects {
     for features in all_features().filter(features => is_english(verb, name, features)) {
-      in_full = model(verb, name, features).1
+      in_full = model(verb, verb.particles, name, features).1
       short = verbphrase.build("{verb.name}{verb.particles}", subject, Features {
         ..features,
         contractions,
       }).clause()
 
-      expect expansions(short, name).has(in_full)
+      expect expanded(short, name, features) == in_full
       expect short.contains(" not") == in_full.contains("am not")
       expect short.count("'") <= 1
+    }
+  }
+}
+
+// Contracts the "not" of a text or a clause that's written in full.
+fn with_short_negative(in_full: Str, subject: Str) -> Text {
+  in_full
+    .replace("am I not", "are I not")
+    .replace(" {subject} not", "n't {subject}")
+    .replace(" not", "n't")
+    .replace("willn't", "won't")
+    .replace("amn't", "am not")
+}
+
+// Joins the pronoun that begins a clause to the verb after it, if that has a short form and isn't
+// the last word.
+fn with_short_pronoun(clause: Str, pronoun: Str) -> Text {
+  for (verb, short) in [
+    ("am", "'m"),
+    ("is", "'s"),
+    ("are", "'re"),
+    ("has", "'s"),
+    ("have", "'ve"),
+    ("had", "'d"),
+    ("will", "'ll"),
+    ("would", "'d"),
+  ] {
+    if clause.strip_prefix("{pronoun} {verb} ") is some(rest) { return "{pronoun}{short} {rest}" }
+  }
+
+  clause
+}
+
+fn contracted_model(
+  verb: Sample,
+  particles: Str,
+  subject: Str,
+  features: Features,
+) -> (Text, Text) {
+  in_full = model(verb, particles, subject, features)
+  text = with_short_negative(in_full.0, subject)
+  clause = with_short_negative(in_full.1, subject)
+
+  // These are the "has" of "she has a dog" and the "have" of "I ask that she have gone".
+  is_main_have = verb == :have and not model_chain(verb, subject, features).has(' ')
+  is_bare = features.mood == :subjunctive and features.tense == :present
+
+  may_join = features.contractions == :everywhere
+    and ["I", "you", "he", "she", "it", "we", "they"].has(subject)
+    and not is_main_have
+    and not is_bare
+  (text, if may_join { with_short_pronoun(clause, subject) } else { clause })
+}
+
+test "every contracted phrase matches the model" {
+  verb = each(Sample.all)
+  particles = each(verb.particles, "")
+  contractions = each(Contractions.negatives, Contractions.everywhere)
+  for (subject, name) in subjects {
+    for plain in all_features().filter(features => is_english(verb, name, features)) {
+      features = Features { ..plain, contractions }
+      phrase = verbphrase.build("{verb.name}{particles}", subject, features)
+      expect (phrase.text(), phrase.clause()) == contracted_model(verb, particles, name, features)
     }
   }
 }
