@@ -26,7 +26,13 @@ const irregular_lines: [u8] = embed "irregular.txt"
 
 const irregular = read_list(irregular_lines.utf8() else panic("irregular.txt isn't UTF-8"))
 
+spec fn is_keyed_by_base(list: Map<Text, Forms>) -> Bool {
+  every base, forms in list { forms.base == base }
+}
+
 fn read_list(lines: Str) -> Map<Text, Forms> {
+  claim is_keyed_by_base(result)
+
   var list = Map<Text, Forms>()
   for line in lines.lines() {
     forms = match line.words().list() {
@@ -44,11 +50,20 @@ fn read_list(lines: Str) -> Map<Text, Forms> {
   list
 }
 
+// The forms that irregular.txt gives for a verb, if it has them.
+pub spec fn in_list(base: Str) -> Forms? { irregular.get(base) }
+
 // Returns the forms of a base verb, which is one word in lower case.
-pub fn of(base: Str) -> Forms { look_up(base, irregular) }
+pub fn of(base: Str) -> Forms {
+  claim result.base == base
+  claim if in_list(base) is some(listed) { result == listed }
+
+  look_up(base, irregular)
+}
 
 fn look_up(base: Str, list: Map<Text, Forms>) -> Forms {
   claim if list.get(base) is some(listed) { result == listed }
+  claim if is_keyed_by_base(list) { result.base == base }
 
   if list.get(base) is some(listed) { return listed }
 

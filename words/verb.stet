@@ -27,8 +27,34 @@ const helping_forms = [
   "doing", "could", "may", "might", "must", "ought", "shall", "should", "would",
 ]
 
+// The words that a caller wrote, without the "to" of an infinitive.
+spec fn given_words(text: Str) -> [Str] {
+  words = unicode.words(text)
+  if words.size > 1 and words[0].lower_ascii() == "to" { words[1..] } else { words }
+}
+
+spec fn is_word(text: Str) -> Bool {
+  chars = unicode.nfc(text).char_list()
+  chars.size > 0
+    and unicode.is_letter(chars[chars.size - 1])
+    and every c in chars { unicode.is_letter(c) or c is '0'..='9' | '-' | '\'' | '’' }
+}
+
+spec fn base_of(word: Str) -> Text { unicode.lower(unicode.nfc(word)) }
+
 // Reads a base verb and any words that follow it, as in "stop", "pick up" or "look forward to".
 pub fn Verb.new(text: Str) -> Verb fails VerbError {
+  spec given = given_words(text)
+
+  claim succeeds
+    == (given.size > 0 and is_word(given[0]) and not helping_forms.has(base_of(given[0])))
+  claim if succeeds {
+    result.forms.base == base_of(given[0]) and result.particles == given[1..].join(" ")
+  }
+
+  // Listed forms beat the spelling rules.
+  claim if succeeds and forms.in_list(result.forms.base) is some(listed) { result.forms == listed }
+
   var words = unicode.words(text)
   if words.size > 1 and words[0].equals_no_case_ascii("to") { _ = words.remove(0) }
 
@@ -46,6 +72,17 @@ pub fn Verb.with_past(text: Str, past: Str, past_participle: Str) -> Verb fails 
       and result.forms.past_participle == checked_word(past_participle)
   }
 
+  // It refuses nothing else, and changes nothing else.
+  claim if Verb.new(text) returns usual {
+    succeeds == (usual.forms.base != "be" and is_word(past) and is_word(past_participle))
+      and if succeeds {
+        result.forms.base == usual.forms.base
+          and result.forms.third_singular == usual.forms.third_singular
+          and result.forms.present_participle == usual.forms.present_participle
+          and result.particles == usual.particles
+      }
+  }
+
   var verb = Verb.new(text)
   if verb.is_be() { fail VerbError.be_has_fixed_forms }
   verb.forms.past = checked_word(past)
@@ -58,6 +95,9 @@ pub fn Verb.is_be(self) -> Bool { @forms.base == "be" }
 // A word has to end in a letter, or an ending would be added to punctuation, as in "stop!ed".
 // Accents are joined to their letters first, so that "sauté" is read the same however it's encoded.
 fn checked_word(text: Str) -> Text fails VerbError {
+  claim succeeds == is_word(text)
+  claim if succeeds { result == unicode.nfc(text) }
+
   word = unicode.nfc(text)
   chars = word.char_list()
   ends_in_letter = chars.last() is some(last) and unicode.is_letter(last)
