@@ -2,6 +2,7 @@
 
 import ../words/verb { Verb }
 import ./features { Features }
+import ./rules
 import ./subject { Agreement }
 
 pub type Form = present | past | base | present_participle | past_participle
@@ -26,7 +27,15 @@ pub data Link { role: Role, form: Form }
 // Returns the verbs of a phrase as they're written, such as "has", "been" and "sent".
 pub fn spell(verb: Verb, agreement: Agreement, features: Features) -> List<Text> {
   claim result.size >= 1
-  claim verb.is_be() or verb.forms.has(result[result.size - 1])
+  claim result[result.size - 1] == rules.main_verb(verb.forms, agreement, features)
+  claim rules.uses_do_rightly(result[..result.size - 1], verb.forms, features)
+  claim every word in result[..result.size - 1] { rules.is_helper(word) }
+
+  // Nobody says "she goes not" or "goes she".
+  claim if features.is_negative
+      or (features.is_question and features.mood is :indicative | :conditional) {
+    rules.can_take_not(result[0]) and (result.size > 1 or verb.forms.base == "be")
+  }
 
   // The subjunctive is the same for every subject: "if I were", "if she were".
   shown: Agreement = if features.mood == :subjunctive { :other } else { agreement }
@@ -38,6 +47,14 @@ pub fn links(verb: Verb, features: Features) -> List<Link> {
   claim result.size >= 1 and result[result.size - 1].role == :main
   claim every at in 0..result.size - 1 { result[at].role != :main }
   claim every at in 1..result.size { not result[at].form.shows_tense() }
+
+  // The first link has the tense, and each later one has the form that its helper calls for.
+  spec wanted = helpers(verb, features)
+
+  claim result.size == wanted.size + 1 and result[0].form == first_form(features)
+  claim every at, helper in wanted {
+    result[at].role == :helper(helper) and result[at + 1].form == helper.next_form
+  }
 
   // "Do" appears exactly when a question or a negative has no other helper or form of "be", or in a
   // negative command.
@@ -57,6 +74,10 @@ pub fn links(verb: Verb, features: Features) -> List<Link> {
   for at, helper in helping {
     invariant chain.size == at
       and every done in 0..at { chain[done].role == :helper(helping[done]) }
+    invariant form == if at == 0 { first_form(features) } else { helping[at - 1].next_form }
+    invariant every done in 0..at {
+      chain[done].form == if done == 0 { first_form(features) } else { helping[done - 1].next_form }
+    }
 
     chain.push(Link { role: :helper(helper), form })
     form = helper.next_form

@@ -11,14 +11,6 @@ pub data Forms {
   present_participle: Text,
 }
 
-pub spec fn Forms.has(self, word: Str) -> Bool {
-  word == @base
-    or word == @third_singular
-    or word == @past
-    or word == @past_participle
-    or word == @present_participle
-}
-
 // A line has a verb, its past and its past participle. If the spelling rules would get its "s" or
 // "ing" form wrong, those two follow. A regular verb such as "relay" is listed so that it isn't
 // read as a prefix and an irregular verb.

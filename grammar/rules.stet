@@ -1,0 +1,66 @@
+// The rules of NOTES.md, stated about written words, for claims to use. Nothing here calls the code
+// that it judges, and the two mustn't be merged, or one slip would change both.
+
+import ../words/forms { Forms }
+import ./features { Features }
+import ./subject { Agreement }
+
+// The form of the main verb that the features call for.
+pub spec fn main_verb(forms: Forms, agreement: Agreement, features: Features) -> Str {
+  is_be = forms.base == "be"
+  if features.voice == :passive {
+    return if is_be { "been" } else { forms.past_participle }
+  }
+
+  if features.aspect is :progressive | :perfect_progressive {
+    return if is_be { "being" } else { forms.present_participle }
+  }
+
+  if features.aspect == :perfect or (features.mood == :conditional and features.tense == :past) {
+    return if is_be { "been" } else { forms.past_participle }
+  }
+
+  is_bare = features.tense == :future
+    or features.mood is :conditional | :imperative
+    or (features.mood == :subjunctive and features.tense == :present)
+    or (not is_be and (features.is_negative or features.is_question))
+  if is_bare { return forms.base }
+
+  if features.tense == :past {
+    if not is_be { return forms.past }
+    return if agreement == :other or features.mood == :subjunctive { "were" } else { "was" }
+  }
+
+  match agreement {
+    :first_singular => if is_be { "am" } else { forms.base }
+    :third_singular => if is_be { "is" } else { forms.third_singular }
+    :other => if is_be { "are" } else { forms.base }
+  }
+}
+
+pub spec fn can_take_not(word: Str) -> Bool {
+  word is "am" | "is" | "are" | "was" | "were"
+    or word is "has" | "have" | "had"
+    or word is "do" | "does" | "did"
+    or word is "will" | "would" | "should"
+}
+
+pub spec fn is_helper(word: Str) -> Bool {
+  can_take_not(word) or word is "be" | "being" | "been" | "to"
+}
+
+spec fn is_do(word: Str) -> Bool { word is "do" | "does" | "did" }
+
+// A helping "do" appears exactly when a question or a negative has no other helper or form of "be",
+// or in a negative command. It's always the first of the helping verbs.
+pub spec fn uses_do_rightly(helping: [Text], forms: Forms, features: Features) -> Bool {
+  has_do = any word in helping { is_do(word) }
+  has_other = forms.base == "be" or any word in helping { not is_do(word) }
+  needs_do = if features.mood == :imperative {
+    features.is_negative
+  } else {
+    (features.is_negative or features.is_question) and not has_other
+  }
+
+  has_do == needs_do and every at in 1..helping.size { not is_do(helping[at]) }
+}
