@@ -2,8 +2,9 @@
 // that it judges, and the two mustn't be merged, or one slip would change both.
 
 import ../words/forms { Forms }
+import ../words/verb { Verb }
 import ./features { Features }
-import ./subject { Agreement }
+import ./subject { Agreement, Subject }
 
 // The form of the main verb that the features call for.
 pub spec fn main_verb(forms: Forms, agreement: Agreement, features: Features) -> Str {
@@ -64,3 +65,51 @@ pub spec fn uses_do_rightly(helping: [Text], forms: Forms, features: Features) -
 
   has_do == needs_do and every at in 1..helping.size { not is_do(helping[at]) }
 }
+
+// All of a phrase's words, given its verbs. Nothing comes between the later verbs, or between the
+// last of them and the particles.
+pub spec fn in_order(
+  verbs: [Text],
+  verb: Verb,
+  subject: Subject,
+  features: Features,
+  shows_subject: Bool,
+) -> [[u8]] {
+  first = verbs.first() else return []
+  later = verbs[1..] + if verb.particles == "" { [] } else { [verb.particles] }
+
+  // There's no "amn't", but a question can say "aren't I".
+  takes_nt = features.is_negative
+    and features.contractions != :off
+    and (first != "am" or features.is_question)
+  leading = if takes_nt { with_nt(first) } else { first }
+  rest = if features.is_negative and not takes_nt { ["not"] + later } else { later }
+
+  if features.is_question { return [leading, subject.words()] + rest }
+  if not shows_subject { return [leading] + rest }
+
+  // A pronoun joins a helper or "be" that has its tense, and isn't the last word.
+  may_join = features.contractions == :everywhere
+    and subject.words().lower_ascii() is "i" | "you" | "he" | "she" | "it" | "we" | "they"
+    and (verbs.size > 1 or verb.forms.base == "be")
+    and not (features.mood == :subjunctive and features.tense == :present)
+    and rest.size > 0
+  if may_join and kept_letters(leading) is some(count) {
+    return [subject.words() + "'" + leading[leading.size - count..]] + rest
+  }
+
+  [subject.words(), leading] + rest
+}
+
+spec fn with_nt(verb: [u8]) -> [u8] {
+  if verb == "will" { "won't" } else if verb == "am" { "aren't" } else { verb + "n't" }
+}
+
+// How many of a verb's last letters are left when it joins a pronoun, if it can.
+spec fn kept_letters(verb: [u8]) -> Int? {
+  if verb is "am" | "is" | "has" | "had" | "would" { return 1 }
+  if verb is "are" | "have" | "will" { return 2 }
+  none
+}
+
+pub spec fn is_negation(word: [u8]) -> Bool { word == "not" or word.ends_with("n't") }

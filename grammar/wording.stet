@@ -3,6 +3,7 @@
 import ../words/verb { Verb }
 import ./chain
 import ./features { Features }
+import ./rules
 import ./subject as subjects { Subject }
 
 // A question always has its subject, and a statement has it if `shows_subject` is true.
@@ -27,9 +28,27 @@ pub fn words(verb: Verb, subject: Subject, features: Features, shows_subject: Bo
       }
   }
 
+  // With contractions too, every word is the one that the rules give.
+  claim result == rules.in_order(spelled, verb, subject, features, shows_subject)
+
+  // No contraction loses a "not", doubles one or makes one up. The caller's words may have their
+  // own.
+  spec says_no_not = not rules.is_negation(subject.words())
+    and not rules.is_negation(spelled[spelled.size - 1])
+    and not rules.is_negation(verb.particles)
+
+  claim if says_no_not {
+    result.count(rules.is_negation) == if features.is_negative { 1 } else { 0 }
+  }
+
   verbs = chain.spell(verb, subjects.agreement(subject), features)
   negated = contracted_negative(verbs[0], features)
   first = negated else verbs[0]
+  prove if says_no_not {
+    every word in verbs { not rules.is_negation(word) }
+  }
+
+  prove if says_no_not { rules.is_negation(first) == (negated is not none) }
 
   var phrase: List<Text> = if features.is_question {
     [first, subject.words()]
@@ -38,13 +57,23 @@ pub fn words(verb: Verb, subject: Subject, features: Features, shows_subject: Bo
   } else if subject.is_pronoun()
       and may_join_subject(verb, verbs, features)
       and short_form(first) is some(short) {
+    prove negated is none and not rules.is_negation(subject.words() + short)
     ["{subject.words()}{short}"]
   } else {
     [subject.words(), first]
   }
 
   if features.is_negative and negated is none { phrase.push("not") }
+  prove if says_no_not {
+    phrase.count(rules.is_negation) == if features.is_negative { 1 } else { 0 }
+  }
+
+  prove if says_no_not { verbs[1..].count(rules.is_negation) == 0 }
   phrase.extend(verbs[1..])
+  prove if says_no_not {
+    phrase.count(rules.is_negation) == if features.is_negative { 1 } else { 0 }
+  }
+
   if not verb.particles.is_empty() { phrase.push(verb.particles) }
   phrase
 }
