@@ -5,7 +5,9 @@ pub module
 
 must only panic explicitly
 
+import ./grammar/chain
 import ./grammar/features as grammar
+import ./grammar/rules
 import ./grammar/subject as subjects
 import ./grammar/wording
 import ./words/forms
@@ -47,6 +49,19 @@ pub type Phrase {
 // Builds the phrase for a base verb, which may have particles after it, as "pick up" does.
 pub fn build(verb: Str, subject: Subject, features: Features = Features {}) -> Phrase
     fails GrammarError | VerbError {
+  claim if Verb.new(verb) returns usual {
+    if rules.has_no_phrase(usual, subject, features) {
+      fails GrammarError
+    } else {
+      succeeds
+        and result.verb == usual
+        and result.subject == subject
+        and result.features == features
+    }
+  } else {
+    fails VerbError
+  }
+
   Phrase.new(Verb.new(verb), subject, features)
 }
 
@@ -56,14 +71,7 @@ pub fn Phrase.new(
   take subject: Subject,
   features: Features = Features {},
 ) -> Phrase fails GrammarError {
-  spec is_sound_command =
-    (old subject).is_you() and features.tense == :present and not features.is_question
-
-  claim fails
-    == ((old subject).words().is_empty()
-      or ((old verb).is_be() and features.voice == :passive)
-      or (features.mood == :subjunctive and features.is_question)
-      or (features.mood == :imperative and not is_sound_command))
+  claim fails == rules.has_no_phrase(old verb, old subject, features)
   claim if succeeds {
     result.verb == old verb and result.subject == old subject and result.features == features
   }
@@ -88,11 +96,23 @@ fn refusal(verb: Verb, subject: Subject, features: Features) -> GrammarError? {
 pub Phrase is Shown {
   // The phrase without its subject, as in "has been sent". A question keeps its subject, since that
   // stands inside it, as in "is she leaving".
-  fn text(self) -> Text { @words(shows_subject: false).join(" ") }
+  fn text(self) -> Text {
+    spec spelled = chain.spell(@verb, subjects.agreement(@subject), @features)
+
+    claim result
+      == rules.in_order(spelled, @verb, @subject, @features, shows_subject: false).join(" ")
+
+    @words(shows_subject: false).join(" ")
+  }
 }
 
 // The phrase with its subject, as in "it has been sent". A command leaves its "you" unsaid.
 pub fn Phrase.clause(self) -> Text {
+  spec spelled = chain.spell(@verb, subjects.agreement(@subject), @features)
+  spec is_command = @features.mood == :imperative
+
+  claim result == rules.in_order(spelled, @verb, @subject, @features, not is_command).join(" ")
+
   @words(shows_subject: @features.mood != :imperative).join(" ")
 }
 
@@ -107,5 +127,9 @@ pub fn Phrase.recast(self, tense: Tense) -> Phrase fails GrammarError {
 }
 
 fn Phrase.words(self, shows_subject: Bool) -> List<Text> {
+  spec spelled = chain.spell(@verb, subjects.agreement(@subject), @features)
+
+  claim result == rules.in_order(spelled, @verb, @subject, @features, shows_subject)
+
   wording.words(@verb, @subject, @features, shows_subject)
 }

@@ -6,6 +6,18 @@ import ../words/verb { Verb }
 import ./features { Features }
 import ./subject { Agreement, Subject }
 
+// The requests that English has no phrase for.
+pub spec fn has_no_phrase(verb: Verb, subject: Subject, features: Features) -> Bool {
+  is_sound_command = subject.words().lower_ascii() == "you"
+    and features.tense == :present
+    and not features.is_question
+
+  subject.words() == ""
+    or (verb.forms.base == "be" and features.voice == :passive)
+    or (features.mood == :subjunctive and features.is_question)
+    or (features.mood == :imperative and not is_sound_command)
+}
+
 // The form of the main verb that the features call for.
 pub spec fn main_verb(forms: Forms, agreement: Agreement, features: Features) -> Str {
   is_be = forms.base == "be"

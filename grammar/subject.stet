@@ -28,6 +28,13 @@ pub fn Subject.is_pronoun(self) -> Bool { pronoun_agreement(@words().lower_ascii
 // A pronoun agrees as itself even when it's given as text, since a feed that puts "You" in place of
 // a name mustn't say "You has".
 pub fn agreement(subject: Subject) -> Agreement {
+  spec word = subject.words().lower_ascii()
+
+  claim (result == :first_singular) == (word == "i")
+  claim (result == :other)
+    == (word is "you" | "we" | "they"
+      or (subject is :plural(_) and word is not "i" | "he" | "she" | "it"))
+
   if pronoun_agreement(subject.words().lower_ascii()) is some(found) { return found }
   if subject is :plural(_) { :other } else { :third_singular }
 }
