@@ -1,8 +1,10 @@
-// Rules that compare several calls. This file is only here for its proofs.
+// Rules that span several calls. This file is only here for its proofs.
 
 import ./grammar/chain
-import ./grammar/subject { Agreement }
-import ./verbphrase { Features, Phrase, Tense, Verb }
+import ./grammar/rules
+import ./grammar/subject as subjects { Agreement }
+import ./verbphrase { Features, Phrase, Subject, Tense, Verb }
+import ./words/forms
 
 pub proof fn only_the_first_verb_agrees(
   verb: Verb,
@@ -20,6 +22,39 @@ pub proof fn only_be_has_other_helpers(a: Verb, b: Verb, agreement: Agreement, f
   spec first = chain.spell(a, agreement, features)
   spec second = chain.spell(b, agreement, features)
   claim first[..first.size - 1] == second[..second.size - 1]
+}
+
+// Says that a text ends with a whole word, and then any particles.
+spec fn ends_with_verb(text: [u8], word: [u8], particles: [u8]) -> Bool {
+  ending = if particles == "" { word } else { word + " " + particles }
+  text == ending or text.ends_with(" " + ending)
+}
+
+// "Be" is left out because a subject or a "not" can follow it, as in "is she".
+pub proof fn a_phrase_ends_with_its_verb(phrase: Phrase) {
+  require phrase.verb.forms.base != "be"
+
+  spec word =
+    rules.main_verb(phrase.verb.forms, subjects.agreement(phrase.subject), phrase.features)
+
+  claim ends_with_verb(phrase.text(), word, phrase.verb.particles)
+  claim ends_with_verb(phrase.clause(), word, phrase.verb.particles)
+}
+
+// A listed form beats the spelling rules, all the way to the text that a caller gets.
+pub proof fn listed_forms_reach_the_text(verb: Str, subject: Subject, features: Features) {
+  claim if verbphrase.build(verb, subject, features) returns phrase
+      and forms.in_list(phrase.verb.forms.base) is some(listed)
+      and listed.base != "be" {
+    word = rules.main_verb(listed, subjects.agreement(subject), features)
+
+    ends_with_verb(phrase.text(), word, phrase.verb.particles)
+      and ends_with_verb(phrase.clause(), word, phrase.verb.particles)
+  }
+
+  if verbphrase.build(verb, subject, features) returns phrase and phrase.verb.forms.base != "be" {
+    a_phrase_ends_with_its_verb(phrase)
+  }
 }
 
 pub fn recast_and_back(phrase: Phrase, tense: Tense) -> Phrase {
