@@ -29,7 +29,7 @@
 - A verb's first word has only letters, digits, hyphens and apostrophes, and ends in a letter. Only
   the part after its last hyphen is inflected.
 - A verb is taken to be in its base form, so "sent" gives "sented". Only the forms of helpers are
-  refused, since "found" and "saw" are base forms too.
+  refused, including negated ones such as "don't", since "found" and "saw" are base forms too.
 - "Can" and "will" are read as ordinary verbs, as in "cans peaches". There are no modal features.
 - A verb with two senses gets its irregular forms: "lay", "hung", "shone" and "borne".
 - "Have" as a main verb takes "do", as in "doesn't have", and is never shortened.

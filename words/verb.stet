@@ -42,12 +42,15 @@ spec fn is_word(text: Str) -> Bool {
 
 spec fn base_of(word: Str) -> Text { unicode.lower(unicode.nfc(word)) }
 
+spec fn is_refused(base: Str) -> Bool {
+  helping_forms.has(base) or base == "cannot" or base.ends_with("n't") or base.ends_with("n’t")
+}
+
 // Reads a base verb and any words that follow it, as in "stop", "pick up" or "look forward to".
 pub fn Verb.new(text: Str) -> Verb fails VerbError {
   spec given = given_words(text)
 
-  claim succeeds
-    == (given.size > 0 and is_word(given[0]) and not helping_forms.has(base_of(given[0])))
+  claim succeeds == (given.size > 0 and is_word(given[0]) and not is_refused(base_of(given[0])))
   claim if succeeds {
     result.forms.base == base_of(given[0]) and result.particles == given[1..].join(" ")
   }
@@ -60,7 +63,7 @@ pub fn Verb.new(text: Str) -> Verb fails VerbError {
 
   first = words.first() else fail VerbError.blank
   base = unicode.lower(checked_word(first))
-  if helping_forms.has(base) { fail VerbError.not_a_base_form(base) }
+  if helping_forms.has(base) or is_negated_helper(base) { fail VerbError.not_a_base_form(base) }
   Verb { forms: forms.of(base), particles: words[1..].join(" ") }
 }
 
@@ -91,6 +94,11 @@ pub fn Verb.with_past(text: Str, past: Str, past_participle: Str) -> Verb fails 
 }
 
 pub fn Verb.is_be(self) -> Bool { @forms.base == "be" }
+
+// Taking "don't stop" as a verb would give "don'ts stop" and "did not don't stop".
+fn is_negated_helper(word: Str) -> Bool {
+  word == "cannot" or word.ends_with("n't") or word.ends_with("n’t")
+}
 
 // A word has to end in a letter, or an ending would be added to punctuation, as in "stop!ed".
 // Accents are joined to their letters first, so that "sauté" is read the same however it's encoded.

@@ -28,7 +28,14 @@ test "every inflected form of a helper is refused, and so is each modal that's n
   }
 }
 
-expect Verb.new(each("be", "have", "do", "can", "will", "need", "dare", "found", "saw")) succeeds
+test "a negated helper is refused, or a phrase could get a second \"not\"" {
+  expect Verb.new("Don't stop") fails :not_a_base_form("don't")
+  expect Verb.new(each("isn't", "won’t", "can't", "cannot")) fails :not_a_base_form(_)
+}
+
+expect Verb.new(
+  each("be", "have", "do", "can", "will", "need", "dare", "found", "saw", "cant")
+) succeeds
 
 test "a caller's forms beat both the list and the rules" {
   hang = Verb.with_past("hang", "hanged", "hanged")
