@@ -220,3 +220,23 @@ test "recasting keeps a caller's own forms" {
 }
 
 expect build("go", :you, imperative).recast(:past) fails GrammarError.imperative_tense
+
+// What a caller would show to a person.
+fn complaint(verb: Str, subject: Subject, features: Features = Features {}) -> Text {
+  _ = build(verb, subject, features) catch e { return "{e}" }
+  "none"
+}
+
+test "a refusal says what's wrong" {
+  expect complaint(" ", :she) == "the verb is blank"
+  expect complaint("stop!", :she) == "\"stop!\" isn't a word"
+  expect complaint("Was", :she) == "\"was\" is a helping verb, and not a base form"
+  expect complaint("go", :plural("\u{a0}")) == "the subject is blank"
+  expect complaint("be", :she, Features { voice: :passive }) == "\"be\" has no passive"
+  expect complaint("go", :she, imperative) == "an imperative's subject has to be \"you\""
+}
+
+test "a subject is written as it's given, without the space around it" {
+  expect clause("go", :plural(" Ann and Bo\n"), question) == "do Ann and Bo go"
+  expect clause("go", :plural(" She "), Features { ..contracted, aspect: :perfect }) == "She's gone"
+}
