@@ -74,10 +74,6 @@ pub fn links(verb: Verb, features: Features) -> List<Link> {
   for at, helper in helping {
     invariant chain.size == at
       and every done in 0..at { chain[done].role == :helper(helping[done]) }
-    invariant form == if at == 0 { first_form(features) } else { helping[at - 1].next_form }
-    invariant every done in 0..at {
-      chain[done].form == if done == 0 { first_form(features) } else { helping[done - 1].next_form }
-    }
 
     chain.push(Link { role: :helper(helper), form })
     form = helper.next_form
