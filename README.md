@@ -54,29 +54,47 @@ A subject is `:i`, `:you`, `:he`, `:she`, `:it`, `:we`, `:they`, `:singular("the
 | subjunctive | were | be | were to be |
 | imperative | | be | |
 
-A call fails with a `VerbError` if the verb is blank, isn't a word, or is a helper such as "was" or
-"must". It fails with a `GrammarError` for a blank subject, the passive of "be", a subjunctive
-question, or a command that's a question, isn't in the present or isn't said to "you".
+A call fails with a `VerbError` if the verb is blank, isn't a word, or is a helper such as "was",
+"must" or "don't". It fails with a `GrammarError` for a blank subject, the passive of "be", a
+subjunctive question, or a command that's a question, isn't in the present or isn't said to "you".
 
 Spelling is American. words/irregular.txt lists the irregular verbs, and a prefix keeps them so, as
 in "resent" and "co-wrote". Spelling doesn't show stress, so a rare verb of several syllables may
 miss its doubled consonant. `Verb.with_past` can mend its past forms.
 
 ## What's proved
-These hold for every verb and every combination of features:
+These hold for every verb, subject and combination of features. grammar/rules.stet states most of
+them, and proved.stet has those that span several calls.
+- `build` fails in just the cases above, and otherwise keeps the subject and the features that you
+  gave it. The verb is your first word in lower case, after any "to", and the rest are its particles.
+- `text()` and `clause()` are exactly the chain of verbs, any subject and "not", and the particles, in
+  that phrase's order, with a space between each two and the contractions that you asked for.
+- The main verb is the last of the chain, in the form that the features and the subject call for,
+  and the phrase ends with its particles.
+- A listed verb's phrase has its listed form, whatever the spelling rules say. "Be" has its own
+  table, which is proved to give "am", "was" and the rest when it's the main verb.
+- `Verb.with_past` keeps the two forms that you give it, and changes nothing else.
 - No verb after the first changes with the subject.
-- Without contractions, a negative phrase adds one "not", which follows the first verb with only a
-  question's subject between. Any other phrase adds none.
-- A helping "do" appears exactly when a question or a negative has no other helper or form of "be".
-  The one exception is a negative command, which always takes it: "do not be late".
-- Looking up a listed verb gives its listed forms, and `Verb.with_past` keeps the ones you give it.
-- The main verb is the last of the chain, and the phrase ends with its particles.
+- A negative phrase adds one "not" or "n't", and any other phrase adds none. It follows the first
+  verb, with only a question's subject between, and that verb is a helper or a form of "be".
+- A helping "do" is written exactly when a question or a negative has no other helper or form of
+  "be". The one exception is a negative command, which always takes it: "do not be late".
+- The helping verbs are the same for every verb but "be".
 - Recasting changes the tense and keeps the verb, the subject and every other feature. It only fails
-  for a command, and recasting back restores the phrase.
-- A `GrammarError` comes in just the cases above.
+  for a command, and recasting back restores any other phrase.
 
-The proofs are about a phrase's list of words. Only tested are joining them into text, which helpers
-and forms each feature calls for, which form agrees with each subject, and contractions. Those tests
-compare every combination of features and kind of subject with a plain model, for five verbs.
-Reading the verb and the subject, reading the list, prefixes and the spelling rules are tested by
-examples.
+The proofs rely on Stet's own libraries to split, trim, join and lower the case of text. Two rules
+are checked when the package is built: each line of words/irregular.txt has three words or five, and
+no verb is there twice.
+
+## What's only tested
+- **Which helpers each feature calls for, and their forms,** apart from when "do" appears. Every
+  combination of features and kind of subject is compared with a plain model, with and without
+  contractions, for "be" and four other verbs. Other verbs get the same helpers, as proved above.
+- **That the list of irregular verbs is read correctly and is right English.** Each verb's five forms
+  are compared with a second list that was written by hand, alone and after each prefix. No published
+  dictionary was used, and a verb that's missing from both lists isn't noticed.
+- **The spelling rules,** by examples. Each listed stressed verb and consonant cluster has one.
+- **How the seven pronouns are spelled, and which helpers' forms are refused as verbs.** The claims
+  take both from the code, and the tests try each one.
+- **Which reason an error gives, and its message,** by examples.
