@@ -119,8 +119,12 @@ const clustered_verbs = word_list("""
   thin throb trim twin whip wrap
   """)
 
+const known_prefixes = word_list("auto fore mis out over pre re un under up")
+
+expect prefixes.all(prefix => known_prefixes.has(prefix))
+
 test "a prefix keeps a short verb's doubled consonant" {
-  prefix = each("auto", "fore", "mis", "out", "over", "pre", "re", "un", "under", "up")
+  prefix = each(known_prefixes)
   for base in clustered_verbs + word_list("tag pin") {
     expect past("{prefix}{base}") == "{prefix}{base}{base.last_bytes(1)}ed"
   }
@@ -150,10 +154,16 @@ test "no other consonant is doubled" {
   for base in word_list("""
     rain look help row mix oh dial quail visit open offer edit limit travel cancel develop benefit
     happen syphon début reckon render redden reap reel preen reason reopen revisit revel uncover
-    interpret unfollow reenter sync arc e-mail mister resin
+    interpret unfollow reenter sync arc e-mail
     """) {
     expect past(base) == "{base}ed" and present_participle(base) == "{base}ing"
   }
+}
+
+test "just three verbs that look like a prefix and a short verb aren't doubled" {
+  pasts = ["mistered", "resined", "reveled"]
+  expect stressed_at_start.size == pasts.size
+  for at, base in stressed_at_start { expect past(base) == pasts[at] }
 }
 
 test "a hard c takes a k" {

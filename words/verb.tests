@@ -20,12 +20,13 @@ expect Verb.new(each("42", "re-", "send_mail", "👍")) fails :not_a_word(_)
 expect Verb.new("Must go") fails :not_a_base_form("must")
 
 test "every inflected form of a helper is refused, and so is each modal that's no ordinary verb" {
-  for word in """
+  refused = """
     am is are was were being been has had having does did doing done
     could may might must ought shall should would
-    """.words() {
-    expect Verb.new(word) fails :not_a_base_form(_)
-  }
+    """.words()
+    .list()
+  for word in refused { expect Verb.new(word) fails :not_a_base_form(_) }
+  expect helping_forms.all(word => refused.has(word))
 }
 
 test "a negated helper is refused, or a phrase could get a second \"not\"" {
