@@ -66,9 +66,10 @@ miss its doubled consonant. `Verb.with_past` can mend its past forms.
 These hold for every verb, subject and combination of features. grammar/rules.stet states most of
 them, and proved.stet has those that span several calls.
 - `build` fails in just the cases above, and otherwise keeps the subject and the features that you
-  gave it. The verb is your first word in lower case, after any "to", and the rest are its particles.
-- `text()` and `clause()` are exactly the chain of verbs, any subject and "not", and the particles, in
-  that phrase's order, with a space between each two and the contractions that you asked for.
+  gave it. The verb is your first word in lower case, after any "to", and the rest are its
+  particles.
+- `text()` and `clause()` are exactly the chain of verbs, any subject and "not", and the particles,
+  in the right order, with a space between each two and the contractions that you asked for.
 - The main verb is the last of the chain, in the form that the features and the subject call for,
   and the phrase ends with its particles.
 - A listed verb's phrase has its listed form, whatever the spelling rules say. "Be" has its own
@@ -91,9 +92,9 @@ no verb is there twice.
 - **Which helpers each feature calls for, and their forms,** apart from when "do" appears. Every
   combination of features and kind of subject is compared with a plain model, with and without
   contractions, for "be" and four other verbs. Other verbs get the same helpers, as proved above.
-- **That the list of irregular verbs is read correctly and is right English.** Each verb's five forms
-  are compared with a second list that was written by hand, alone and after each prefix. No published
-  dictionary was used, and a verb that's missing from both lists isn't noticed.
+- **That the list of irregular verbs is read correctly and is right English.** Each verb's five
+  forms are compared with a second list that was written by hand, alone and after each prefix. No
+  published dictionary was used, and a verb that's missing from both lists isn't noticed.
 - **The spelling rules,** by examples. Each listed stressed verb and consonant cluster has one.
 - **How the seven pronouns are spelled, and which helpers' forms are refused as verbs.** The claims
   take both from the code, and the tests try each one.
