@@ -240,3 +240,9 @@ test "a subject is written as it's given, without the space around it" {
   expect clause("go", :plural(" Ann and Bo\n"), question) == "do Ann and Bo go"
   expect clause("go", :plural(" She "), Features { ..contracted, aspect: :perfect }) == "She's gone"
 }
+
+test "a verb that has a prefix already can take another" {
+  expect tenses("reoverwrite", :she, Features {})
+    == "she reoverwrote, she reoverwrites, she will reoverwrite"
+  expect clause("reunzip", :it, Features { voice: :passive }) == "it is reunzipped"
+}
