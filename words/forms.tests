@@ -60,3 +60,14 @@ test "a verb that only looks irregular is regular" {
 }
 
 test "any text is its own base form" (base: Text) { expect of(base).base == base }
+
+type Prefix = auto | fore | mis | out | over | pre | re | un | under | up
+
+// There's an irregular verb and a doubling one of each kind, and some that only look like them.
+test "any number of prefixes leave a verb's forms alone" (prefixes: List<(Prefix, Bool)>) {
+  front =
+    prefixes.map(((prefix, has_hyphen)) => prefix.name + if has_hyphen { "-" } else { "" }).join("")
+  for base in ["write", "begin", "upset", "relay", "outfit", "zip", "admit", "revel", "reckon"] {
+    expect of(front + base) == of(base).with_prefix(front)
+  }
+}
