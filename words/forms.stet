@@ -59,23 +59,12 @@ fn look_up(base: Str, list: Map<Text, Forms>) -> Forms {
 
   if list.get(base) is some(listed) { return listed }
 
-  // Only the last part of "co-write" or "spoon-feed" is inflected.
-  last_part = base.cut_last('-').1 else base
-  if listed_stem(last_part, list) is some(stem) {
-    return stem.with_prefix(base.trim_suffix(stem.base))
+  // "Resend" and "co-write" go like the listed verb that they end with.
+  for stem in spelling.stems(base) {
+    if list.get(stem) is some(listed) { return listed.with_prefix(base.trim_suffix(stem)) }
   }
 
   regular(base)
-}
-
-// Finds the listed verb that a word is, or that it adds a prefix to, as "resend" does to "send".
-fn listed_stem(word: Str, list: Map<Text, Forms>) -> Forms? {
-  if list.get(word) is some(listed) { return listed }
-  for prefix in spelling.prefixes {
-    if word.strip_prefix(prefix) is some(stem) and list.get(stem) is some(listed) { return listed }
-  }
-
-  none
 }
 
 fn Forms.with_prefix(self, prefix: Str) -> Forms {

@@ -71,3 +71,8 @@ test "any number of prefixes leave a verb's forms alone" (prefixes: List<(Prefix
     expect of(front + base) == of(base).with_prefix(front)
   }
 }
+
+test "a huge run of prefixes is read quickly" {
+  front = each("re", "a-").repeat(500_000)
+  expect of("{front}go").past == "{front}went" and of("{front}zip").past == "{front}zipped"
+}

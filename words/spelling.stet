@@ -6,8 +6,12 @@ const vowels = ascii_set("aeiouy")
 // A final h, w, x or y is never doubled, as in "oohed", "rowed", "fixed" and "played".
 const doubling_consonants = ascii_set("bcdfgklmnprstvz")
 
-// Prefixes that leave a verb's forms alone, so that "unpin" goes like "pin".
-pub const prefixes = ["auto", "fore", "mis", "out", "over", "pre", "re", "un", "under", "up"]
+// Prefixes that leave a verb's forms alone, so that "unpin" goes like "pin". The first that fits is
+// taken, so "under" comes before "un".
+const prefixes = ["auto", "fore", "mis", "out", "over", "pre", "re", "under", "un", "up"]
+
+// No listed verb has more bytes than this.
+const longest_stem = 20
 
 // The consonants that can begin an English syllable, apart from single letters.
 const onsets = Set.of(word_list("""
@@ -34,6 +38,32 @@ const stressed_at_end = Set.of(word_list("""
 const stressed_at_start = ["mister", "resin", "revel"]
 
 fn word_list(text: Str) -> List<Text> { text.words().map(word => copy word) }
+
+// The verbs that a word may go like, longest first: "co-unzip", "unzip" and "zip". Any that's too
+// long to be listed is left out, or looking them all up could take quadratic time.
+pub fn stems(word: Str) -> List<Str> {
+  claim every stem in result { word.ends_with(stem) }
+
+  var found = List<Str>(), rest = word
+  loop {
+    invariant word.ends_with(rest) and every stem in found { word.ends_with(stem) }
+    decreases rest.size
+
+    if rest.size <= longest_stem { found.push(rest) }
+    rest = after_prefix(rest) else return found
+  }
+}
+
+// Whatever ends in a hyphen counts as a prefix, as in "co-write" and "spoon-feed".
+fn after_prefix(word: Str) -> Str? {
+  claim if result is some(rest) { word.ends_with(rest) and rest.size < word.size }
+
+  for prefix in prefixes {
+    if word.strip_prefix(prefix) is some(rest) { return rest }
+  }
+
+  word.cut('-').1
+}
 
 // The form for "he", "she" and "it": "stops", "fixes", "tries".
 pub fn third_singular(base: Str) -> Text {
@@ -83,14 +113,17 @@ fn stem_before_vowel(base: Str) -> Text {
 // A last consonant is doubled if it follows a single vowel that's stressed.
 fn doubles_last_letter(base: Str) -> Bool {
   word = base.cut_last('-').1 else base
-  if stressed_at_start.has(word) { return false }
-  if stressed_at_end.has(word) or short_syllable_onset(word) is not none { return true }
-  prefixes.any(prefix => word.strip_prefix(prefix) is some(stem) and doubles_after_prefix(stem))
+  if short_syllable_onset(word) is not none { return true }
+  for stem in stems(word) {
+    if stressed_at_start.has(stem) { return false }
+    if stressed_at_end.has(stem) or is_short_word(stem) { return true }
+  }
+
+  false
 }
 
-// The stem has to sound like a word, or "reckon" and "reap" would count as having a prefix.
-fn doubles_after_prefix(stem: Str) -> Bool {
-  if stressed_at_end.has(stem) { return true }
+// A stem has to sound like a word, or "reckon" and "reap" would count as having a prefix.
+fn is_short_word(stem: Str) -> Bool {
   short_syllable_onset(stem) is some(onset) and (onset.size == 1 or onsets.has(onset))
 }
 
