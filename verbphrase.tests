@@ -246,3 +246,9 @@ test "a verb that has a prefix already can take another" {
     == "she reoverwrote, she reoverwrites, she will reoverwrite"
   expect clause("reunzip", :it, Features { voice: :passive }) == "it is reunzipped"
 }
+
+test "a compound, or a long verb that's stressed at its end, doubles its consonant" {
+  expect clause("rappel down", :she, Features { tense: :past }) == "she rappelled down"
+  expect clause("foxtrot", :we, Features { aspect: :progressive }) == "we are foxtrotting"
+  expect clause("hotplug", :it, Features { voice: :passive }) == "it is hotplugged"
+}
