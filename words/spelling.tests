@@ -178,3 +178,16 @@ test "any text gets the right ending" (base: Text) {
   expect past(base).ends_with("ed")
   expect present_participle(base).ends_with("ing")
 }
+
+// No dictionary has all of these, since people keep making them up.
+const compound_pasts = word_list("""
+  carpetbagged screencapped snapchatted handclapped intercropped bulldogged paradropped kickflipped
+  bellyflopped screengrabbed memmapped zeropadded boxplotted hotplugged portscanned slingshotted
+  backslapped landslipped gridsnapped backstabbed goosestepped hardstopped bootstrapped
+  weatherstripped byteswapped subtagged doubletapped mousetrapped foxtrotted bullwhipped wordwrapped
+  """)
+
+test "a compound doubles like the verb that it ends with, whatever comes first" {
+  front = each("", "re", "quick", "co-")
+  for doubled in compound_pasts { expect past(front + undoubled(doubled)) == front + doubled }
+}
