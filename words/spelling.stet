@@ -10,6 +10,13 @@ const doubling_consonants = ascii_set("bcdfgklmnprstvz")
 // taken, so "under" comes before "un".
 const prefixes = ["auto", "fore", "mis", "out", "over", "pre", "re", "under", "un", "up"]
 
+// A word that ends with one of these is a compound, and goes like it, as "hotplug" does. "Hop"
+// couldn't be here, because of "bishop".
+const compound_endings = word_list("""
+  bag cap chat clap crop dog drop flip flop grab map pad plot plug scan ship shot slap slip snap
+  stab step stop strip swap tag tap trap trot whip wrap
+  """)
+
 // No listed verb has more bytes than this.
 const longest_stem = 20
 
@@ -20,18 +27,18 @@ const onsets = Set.of(word_list("""
   """))
 
 // Spelling doesn't show stress, so these are listed: the verbs of several syllables that double
-// their last letter, and that aren't just a prefix and one syllable.
+// their last letter, and that aren't a known compound or just a prefix and one syllable.
 const stressed_at_end = Set.of(word_list("""
-  abet abhor abut acquit admit airdrop allot annul aver backflip backlog backstab backstop barhop
-  bebop bedim befit befog besot bestir bitmap blacktop bobsled bootleg bootstrap catnap chitchat
-  commit compel concur confer control corral costar deadpan debar debug decommit decontrol defer
-  defog defrag demur deprogram deter diagram disbar disinter dispel distil dogleg dognap eavesdrop
-  embed emit enrol enthral entrap enwrap equip excel expel extol format fulfil geotag giftwrap
-  handicap hashtag hobnob horsewhip hotdog hotswap humbug imbed impel incur infer instil inter
-  intermit jetlag jitterbug keymap kidnap kneecap leapfrog liveblog lollygag microblog monogram
-  namedrop nonplus occur omit patrol permit photoshop program propel ramrod roundtrip sandbag
-  screenshot shadowban sharecrop shotgun shrinkwrap sideslip sidestep snapshot submit subset sunset
-  suntan teargas transfer transmit waterlog wiretap workshop worship zigzag
+  abet abhor abut acquit admit allot annul appal aver backlog barhop bebop bedim befit befog bellhop
+  besot bestir blacktop bobsled bootleg brevet bullshit carhop catnap cobweb commit compel concur
+  confab confer control cooccur copycat corral costar deadpan debar debug decommit decontrol defer
+  defog defrag degas demob demur deprogram deref deter diagram disbar disinter dispel distil dogleg
+  dognap embed emit enrol enthral equip excel expel extol flimflam format fulfil hedgehop hobnob
+  humbug imbed impel incur infer instal instil inter intermit japan jetlag jitterbug kidnap leapfrog
+  liveblog lollygag manumit microblog monogram nightclub nonplus occur omit patrol permit pettifog
+  photoshop photostat program propel ramrod rappel roundtrip shadowban shotgun somerset submit
+  subset sunset suntan surplus teargas transfer transmit uppercut waterlog wigwag wildcat woodcut
+  workshop zigzag
   """))
 
 // These look like a prefix and one syllable, but are stressed at the start.
@@ -50,19 +57,24 @@ pub fn stems(word: Str) -> List<Str> {
     decreases rest.size
 
     if rest.size <= longest_stem { found.push(rest) }
-    rest = after_prefix(rest) else return found
+    rest = next_stem(rest) else return found
   }
 }
 
-// Whatever ends in a hyphen counts as a prefix, as in "co-write" and "spoon-feed".
-fn after_prefix(word: Str) -> Str? {
+// Takes off a prefix or the first part of a compound, as in "rewrite", "co-write" and "hotplug".
+fn next_stem(word: Str) -> Str? {
   claim if result is some(rest) { word.ends_with(rest) and rest.size < word.size }
 
   for prefix in prefixes {
     if word.strip_prefix(prefix) is some(rest) { return rest }
   }
 
-  word.cut('-').1
+  if word.cut('-').1 is some(rest) { return rest }
+  for ending in compound_endings {
+    if word.size > ending.size and word.ends_with(ending) { return ending }
+  }
+
+  none
 }
 
 // The form for "he", "she" and "it": "stops", "fixes", "tries".

@@ -79,23 +79,27 @@ test "a stressed last syllable doubles its consonant" {
 // or a slip would be in both.
 const doubled_pasts = word_list("""
   acquitted admitted befitted committed emitted intermitted omitted permitted submitted transmitted
-  abetted abutted allotted formatted snapshotted
+  abetted abutted allotted formatted
   concurred demurred incurred occurred abhorred bestirred costarred debarred disbarred
   averred conferred deferred deterred disinterred inferred interred transferred
   compelled dispelled excelled expelled impelled propelled
   annulled controlled corralled distilled enrolled enthralled extolled fulfilled instilled patrolled
-  backflipped equipped horsewhipped roundtripped worshipped sidestepped
-  airdropped backstopped bebopped blacktopped eavesdropped namedropped photoshopped
-  bootstrapped catnapped dognapped entrapped enwrapped giftwrapped handicapped hotswapped keymapped
-  kidnapped kneecapped wiretapped
+  equipped roundtripped
+  bebopped blacktopped photoshopped
+  catnapped dognapped
+  kidnapped
   backlogged befogged defogged leapfrogged liveblogged microblogged waterlogged
-  defragged geotagged hashtagged jetlagged sandbagged zigzagged bootlegged debugged humbugged
+  defragged jetlagged zigzagged bootlegged debugged humbugged
   bedimmed deprogrammed diagrammed monogrammed programmed
   deadpanned shadowbanned suntanned
-  backstabbed hobnobbed embedded imbedded nonplussed teargassed screenshotted
-  besotted chitchatted decommitted subsetted sunsetted bobsledded ramrodded shotgunned decontrolled
-  barhopped bitmapped sharecropped shrinkwrapped sideslipped workshopped
-  doglegged hotdogged jitterbugged lollygagged
+  hobnobbed embedded imbedded nonplussed teargassed
+  besotted decommitted subsetted sunsetted bobsledded ramrodded shotgunned decontrolled
+  barhopped workshopped
+  doglegged jitterbugged lollygagged
+  brevetted bullshitted confabbed copycatted degassed demobbed flimflammed hedgehopped japanned
+  manumitted nightclubbed pettifogged photostatted rappelled somersetted surplussed uppercutted
+  wigwagged wildcatted woodcutted appalled bellhopped carhopped cobwebbed cooccurred dereffed
+  installed
   """)
 
 // Takes the doubled letter and the "ed" off.
@@ -181,13 +185,23 @@ test "any text gets the right ending" (base: Text) {
 
 // No dictionary has all of these, since people keep making them up.
 const compound_pasts = word_list("""
-  carpetbagged screencapped snapchatted handclapped intercropped bulldogged paradropped kickflipped
-  bellyflopped screengrabbed memmapped zeropadded boxplotted hotplugged portscanned slingshotted
-  backslapped landslipped gridsnapped backstabbed goosestepped hardstopped bootstrapped
-  weatherstripped byteswapped subtagged doubletapped mousetrapped foxtrotted bullwhipped wordwrapped
+  carpetbagged sandbagged handicapped kneecapped screencapped chitchatted snapchatted handclapped
+  intercropped sharecropped bulldogged hotdogged airdropped eavesdropped namedropped paradropped
+  backflipped kickflipped bellyflopped screengrabbed bitmapped keymapped memmapped zeropadded
+  boxplotted hotplugged portscanned worshipped screenshotted slingshotted snapshotted backslapped
+  landslipped sideslipped gridsnapped backstabbed goosestepped sidestepped backstopped hardstopped
+  weatherstripped byteswapped hotswapped geotagged hashtagged subtagged doubletapped wiretapped
+  bootstrapped entrapped mousetrapped foxtrotted bullwhipped horsewhipped enwrapped giftwrapped
+  shrinkwrapped wordwrapped
   """)
 
 test "a compound doubles like the verb that it ends with, whatever comes first" {
   front = each("", "re", "quick", "co-")
-  for doubled in compound_pasts { expect past(front + undoubled(doubled)) == front + doubled }
+  for doubled in compound_pasts {
+    base = front + undoubled(doubled)
+    expect past(base) == front + doubled
+    expect present_participle(base) == "{front}{doubled.trim_suffix("ed")}ing"
+  }
 }
+
+expect compound_endings.all(ending => compound_pasts.any(word => undoubled(word).ends_with(ending)))
