@@ -252,3 +252,9 @@ test "a compound, or a long verb that's stressed at its end, doubles its consona
   expect clause("foxtrot", :we, Features { aspect: :progressive }) == "we are foxtrotting"
   expect clause("hotplug", :it, Features { voice: :passive }) == "it is hotplugged"
 }
+
+test "a compound is irregular if its verb is, and not if it's made from a noun" {
+  expect clause("gatekeep", :he, Features { tense: :past }) == "he gatekept"
+  expect clause("housebreak", :it, Features { voice: :passive }) == "it is housebroken"
+  expect clause("no-show", :they, Features { aspect: :perfect }) == "they have no-showed"
+}
