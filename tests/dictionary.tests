@@ -91,3 +91,36 @@ const not_doubling = word_list("""
   wander wanton water waver weaken weasel weather welter whimper whisper whiten widen winter wither
   witter wonder worsen yammer yodel zipper
   """)
+
+// These two lists have the verbs whose last letters spell an irregular verb. The second leaves out
+// those that tests/irregular_verbs.tests tries, alone or after a prefix.
+test "a verb that ends like an irregular one goes like it just where the dictionary says so" {
+  expect regular.filter(base => not is_regular_past(past_form(base), base)) == []
+  expect irregular.filter(((base, past)) => past_form(base) != past) == []
+}
+
+fn past_form(base: Str) -> Text { Verb.new(base).forms.past }
+
+fn is_regular_past(past: Str, base: Str) -> Bool { past == "{base}ed" or past == "{base}d" }
+
+const regular = word_list("""
+  accost alight allay apprise assay behave belay benefit billet bleat blend blight bread budget
+  cheat chide close closet comprise corset cosset defeat delay delight demean deposit deride
+  disclose discomfit display downplay dread enclose entreat essay fidget fillet flay foreclose
+  fricassee gibbet gimlet grandstand gumshoe gusset highlight horseshoe interleave leaflet lipstick
+  maltreat misbehave misplay mistreat nosedive outplay overheat overplay parlay pellet plight posit
+  preheat pride profit rabbet redeposit reheat repeat replay retread retreat revisit skydive spay
+  splay stake surprise suspend sweat target thread toilet transit treat trend underplay unseat valet
+  visit welcome
+  """)
+
+const irregular = [
+  ("bethink", "bethought"),
+  ("cablecast", "cablecast"),
+  ("housebreak", "housebroke"),
+  ("indwell", "indwelt"),
+  ("landslide", "landslid"),
+  ("sportscast", "sportscast"),
+  ("webcast", "webcast"),
+  ("woodcut", "woodcut"),
+]

@@ -76,3 +76,14 @@ test "a huge run of prefixes is read quickly" {
   front = each("re", "a-").repeat(500_000)
   expect of("{front}go").past == "{front}went" and of("{front}zip").past == "{front}zipped"
 }
+
+// The verbs that people make compounds of, such as "gatekeep", "podcast" and "copywrite".
+const compounding = [
+  "break", "breed", "build", "cast", "cut", "dwell", "feed", "fight", "freeze", "keep", "run",
+  "sell", "think", "write",
+]
+
+test "a compound is as irregular as its verb, whatever comes first" {
+  front = each("gate", "pod", "copy", "repod", "co-pod")
+  for base in compounding { expect of(front + base) == of(base).with_prefix(front) }
+}
