@@ -21,6 +21,7 @@ const never_changing = """
   broadcast broadcasts broadcast broadcast broadcasting
   burst bursts burst burst bursting
   cast casts cast cast casting
+  copyread copyreads copyread copyread copyreading
   cost costs cost cost costing
   crosscut crosscuts crosscut crosscut crosscutting
   cut cuts cut cut cutting
@@ -124,16 +125,20 @@ const one_past_form = """
   sell sells sold sold selling
   tell tells told told telling
   behold beholds beheld beheld beholding
+  handhold handholds handheld handheld handholding
   hold holds held held holding
   withhold withholds withheld withheld withholding
   misunderstand misunderstands misunderstood misunderstood misunderstanding
   stand stands stood stood standing
   withstand withstands withstood withstood withstanding
   babysit babysits babysat babysat babysitting
+  dogsit dogsits dogsat dogsat dogsitting
   housesit housesits housesat housesat housesitting
+  petsit petsits petsat petsat petsitting
   sit sits sat sat sitting
   spit spits spat spat spitting
   backslide backslides backslid backslid backsliding
+  landslide landslides landslid landslid landsliding
   slide slides slid slid sliding
   greenlight greenlights greenlit greenlit greenlighting
   light lights lit lit lighting
@@ -149,6 +154,7 @@ const one_past_form = """
 // The past has an a, and the participle a u.
 const three_vowels = """
   begin begins began begun beginning
+  countersink countersinks countersank countersunk countersinking
   drink drinks drank drunk drinking
   ring rings rang rung ringing
   shrink shrinks shrank shrunk shrinking
@@ -235,6 +241,7 @@ const ending_in_n = """
   eat eats ate eaten eating
   befall befalls befell befallen befalling
   fall falls fell fallen falling
+  freefall freefalls freefell freefallen freefalling
   forbid forbids forbade forbidden forbidding
   forgive forgives forgave forgiven forgiving
   give gives gave given giving
@@ -272,6 +279,9 @@ const odd_spellings = """
   relay relays relayed relayed relaying
   reprove reproves reproved reproved reproving
   retread retreads retreaded retreaded retreading
+  high-stick high-sticks high-sticked high-sticked high-sticking
+  no-show no-shows no-showed no-showed no-showing
+  soft-shoe soft-shoes soft-shoed soft-shoed soft-shoeing
   """
 
 const bases = dictionary.map(line => copy line.cut(' ').0)

@@ -41,7 +41,9 @@ catch caught caught
 choose chose chosen
 cling clung clung
 come came come
+copyread copyread copyread
 cost cost cost
+countersink countersank countersunk
 cowrite cowrote cowritten
 creep crept crept
 crossbreed crossbred crossbred
@@ -51,6 +53,7 @@ deal dealt dealt
 dig dug dug
 dive dove dived
 do did done does doing
+dogsit dogsat dogsat dogsits dogsitting
 draw drew drawn
 drink drank drunk
 drive drove driven
@@ -74,6 +77,7 @@ forgive forgave forgiven
 forgo forwent forgone forgoes forgoing
 forsake forsook forsaken
 forswear forswore forsworn
+freefall freefell freefallen
 freeze froze frozen
 frostbite frostbit frostbitten
 gainsay gainsaid gainsaid
@@ -85,12 +89,14 @@ greenlight greenlit greenlit
 grind ground ground
 grow grew grown
 hamstring hamstrung hamstrung
+handhold handheld handheld
 handwrite handwrote handwritten
 hang hung hung
 have had had has having
 hear heard heard
 hew hewed hewn
 hide hid hidden
+high-stick high-sticked high-sticked
 hit hit hit
 hold held held
 housesit housesat housesat housesits housesitting
@@ -108,6 +114,7 @@ joyride joyrode joyridden
 keep kept kept
 kneel knelt knelt
 know knew known
+landslide landslid landslid
 lay laid laid
 lead led led
 leave left left
@@ -122,10 +129,12 @@ mean meant meant
 meet met met
 misunderstand misunderstood misunderstood
 mow mowed mown
+no-show no-showed no-showed
 offset offset offset offsets offsetting
 outfit outfitted outfitted
 partake partook partaken
 pay paid paid
+petsit petsat petsat petsits petsitting
 proofread proofread proofread
 prove proved proven
 psych psyched psyched psychs psyching
@@ -175,6 +184,7 @@ sling slung slung
 slink slunk slunk
 slit slit slit
 smite smote smitten
+soft-shoe soft-shoed soft-shoed
 sortie sortied sortied sorties sortieing
 sow sowed sown
 speak spoke spoken

@@ -10,11 +10,12 @@ const doubling_consonants = ascii_set("bcdfgklmnprstvz")
 // taken, so "under" comes before "un".
 const prefixes = ["auto", "fore", "mis", "out", "over", "pre", "re", "under", "un", "up"]
 
-// A word that ends with one of these is a compound, and goes like it, as "hotplug" does. "Hop"
-// couldn't be here, because of "bishop".
+// A word that ends with one of these is a compound, and goes like it, as "hotplug" and "gatekeep"
+// do. "Hop" and "hold" couldn't be here, because of "bishop" and "threshold".
 const compound_endings = word_list("""
-  bag cap chat clap crop dog drop flip flop grab map pad plot plug scan ship shot slap slip snap
-  stab step stop strip swap tag tap trap trot whip wrap
+  bag break breed build cap cast chat clap crop cut dog drop dwell feed fight flip flop freeze grab
+  keep map pad plot plug run scan sell ship shot slap slip snap stab step stop strip swap tag tap
+  think trap trot whip wrap write
   """)
 
 // No listed verb has more bytes than this.
@@ -37,8 +38,7 @@ const stressed_at_end = Set.of(word_list("""
   humbug imbed impel incur infer instal instil inter intermit japan jetlag jitterbug kidnap leapfrog
   liveblog lollygag manumit microblog monogram nightclub nonplus occur omit patrol permit pettifog
   photoshop photostat program propel ramrod rappel roundtrip shadowban shotgun somerset submit
-  subset sunset suntan surplus teargas transfer transmit uppercut waterlog wigwag wildcat woodcut
-  workshop zigzag
+  subset sunset suntan surplus teargas transfer transmit waterlog wigwag wildcat workshop zigzag
   """))
 
 // These look like a prefix and one syllable, but are stressed at the start.

@@ -97,8 +97,8 @@ const doubled_pasts = word_list("""
   barhopped workshopped
   doglegged jitterbugged lollygagged
   brevetted bullshitted confabbed copycatted degassed demobbed flimflammed hedgehopped japanned
-  manumitted nightclubbed pettifogged photostatted rappelled somersetted surplussed uppercutted
-  wigwagged wildcatted woodcutted appalled bellhopped carhopped cobwebbed cooccurred dereffed
+  manumitted nightclubbed pettifogged photostatted rappelled somersetted surplussed
+  wigwagged wildcatted appalled bellhopped carhopped cobwebbed cooccurred dereffed
   installed
   """)
 
@@ -204,4 +204,11 @@ test "a compound doubles like the verb that it ends with, whatever comes first" 
   }
 }
 
-expect compound_endings.all(ending => compound_pasts.any(word => undoubled(word).ends_with(ending)))
+test "each ending of a compound has an example" {
+  // These are the irregular ones, which forms.tests tries.
+  irregular =
+    word_list("break breed build cast cut dwell feed fight freeze keep run sell think write")
+  for ending in compound_endings {
+    expect irregular.has(ending) or compound_pasts.any(word => undoubled(word).ends_with(ending))
+  }
+}
