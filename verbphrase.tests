@@ -258,3 +258,9 @@ test "a compound is irregular if its verb is, and not if it's made from a noun" 
   expect clause("housebreak", :it, Features { voice: :passive }) == "it is housebroken"
   expect clause("no-show", :they, Features { aspect: :perfect }) == "they have no-showed"
 }
+
+test "a verb that's said letter by letter, or whose last e is sounded, isn't spelled by rule" {
+  expect clause("OK", :she, Features { tense: :past }) == "she oked"
+  expect clause("ID", :he, Features { voice: :passive }) == "he is ided"
+  expect clause("saute", :she, Features { aspect: :progressive }) == "she is sauteing"
+}
