@@ -124,3 +124,30 @@ const irregular = [
   ("webcast", "webcast"),
   ("woodcut", "woodcut"),
 ]
+
+test "a verb keeps its last e before \"ing\" where the dictionary does" {
+  keeping = word_list("ante applique be boogie facsimile flambe glace saute sortie stymie")
+  expect keeping.filter(base => ing_form(base) != "{base}ing") == []
+}
+
+fn s_form(base: Str) -> Text { Verb.new(base).forms.third_singular }
+
+test "a last o takes \"es\" just where the dictionary says so" {
+  with_es = word_list("""
+    buffalo embargo forego forgo go misdo outdo outgo overdo redo reecho stucco torpedo undergo undo
+    veto
+    """)
+  with_s = word_list("""
+    ballyhoo boo boohoo bunco coo demo disco ditto halloo halo hoodoo kayo lasso mambo moo photo poo
+    radio shampoo shoo solo taboo tallyho tango tattoo video voodoo woo
+    """)
+  expect with_es.filter(base => s_form(base) != "{base}es") == []
+  expect with_s.filter(base => s_form(base) != "{base}s") == []
+}
+
+test "a last c takes a k where the dictionary gives it one" {
+  with_k = word_list("""
+    antic bivouac frolic magic mimic panic physic picnic politic shellac tarmac traffic zinc
+    """)
+  expect with_k.filter(base => past_form(base) != "{base}ked") == []
+}

@@ -212,3 +212,15 @@ test "each ending of a compound has an example" {
     expect irregular.has(ending) or compound_pasts.any(word => undoubled(word).ends_with(ending))
   }
 }
+
+test "two letters are only doubled if they're said as a word, and not one by one like \"ok\"" {
+  words = word_list("ad at if in on op um up")
+  front = each("", "co-")
+  for vowel in "aeiouy".chars {
+    for consonant in "bdfgklmnprstvz".chars {
+      base = "{vowel}{consonant}"
+      ending = if words.has(base) { "{consonant}ed" } else { "ed" }
+      expect past(front + base) == front + base + ending
+    }
+  }
+}
