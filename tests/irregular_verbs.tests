@@ -261,17 +261,29 @@ const odd_spellings = """
   torpedo torpedoes torpedoed torpedoed torpedoing
   veto vetoes vetoed vetoed vetoing
   zero zeroes zeroed zeroed zeroing
+  buffalo buffaloes buffaloed buffaloed buffaloing
+  stucco stuccoes stuccoed stuccoed stuccoing
   ante antes anted anted anteing
+  applique appliques appliqued appliqued appliqueing
+  facsimile facsimiles facsimiled facsimiled facsimileing
+  flambe flambes flambeed flambeed flambeing
+  glace glaces glaceed glaceed glaceing
+  saute sautes sauteed sauteed sauteing
   binge binges binged binged bingeing
   singe singes singed singed singeing
   tinge tinges tinged tinged tingeing
   birdie birdies birdied birdied birdieing
+  boogie boogies boogied boogied boogieing
   sortie sorties sortied sortied sortieing
   stymie stymies stymied stymied stymieing
   segue segues segued segued segueing
   psych psychs psyched psyched psyching
   stomach stomachs stomached stomached stomaching
   bus buses bused bused busing
+  dis disses dissed dissed dissing
+  xor xors xored xored xoring
+  havoc havocs havocked havocked havocking
+  zinc zincs zincked zincked zincking
   dive dives dove dived diving
   outfit outfits outfitted outfitted outfitting
   refit refits refitted refitted refitting

@@ -1,4 +1,5 @@
 ante anted anted antes anteing
+applique appliqued appliqued appliques appliqueing
 arise arose arisen
 awake awoke awoken
 babysit babysat babysat babysits babysitting
@@ -26,12 +27,14 @@ birdie birdied birdied birdies birdieing
 bite bit bitten
 bleed bled bled
 blow blew blown
+boogie boogied boogied boogies boogieing
 break broke broken
 breastfeed breastfed breastfed
 breed bred bred
 bring brought brought
 broadcast broadcast broadcast
 browbeat browbeat browbeaten
+buffalo buffaloed buffaloed buffaloes buffaloing
 build built built
 burst burst burst
 bus bused bused buses busing
@@ -51,6 +54,7 @@ crosscut crosscut crosscut crosscuts crosscutting
 cut cut cut
 deal dealt dealt
 dig dug dug
+dis dissed dissed disses dissing
 dive dove dived
 do did done does doing
 dogsit dogsat dogsat dogsits dogsitting
@@ -61,12 +65,14 @@ dwell dwelt dwelt
 eat ate eaten
 echo echoed echoed echoes echoing
 embargo embargoed embargoed embargoes embargoing
+facsimile facsimiled facsimiled facsimiles facsimileing
 fall fell fallen
 feed fed fed
 feel felt felt
 fight fought fought
 find found found
 fit fit fit
+flambe flambeed flambeed flambes flambeing
 flee fled fled
 fling flung flung
 fly flew flown
@@ -84,6 +90,7 @@ gainsay gainsaid gainsaid
 get got gotten
 ghostwrite ghostwrote ghostwritten
 give gave given
+glace glaceed glaceed glaces glaceing
 go went gone goes going
 greenlight greenlit greenlit
 grind ground ground
@@ -93,6 +100,7 @@ handhold handheld handheld
 handwrite handwrote handwritten
 hang hung hung
 have had had has having
+havoc havocked havocked havocs havocking
 hear heard heard
 hew hewed hewn
 hide hid hidden
@@ -152,6 +160,7 @@ ride rode ridden
 ring rang rung
 rise rose risen
 run ran run
+saute sauteed sauteed sautes sauteing
 say said said
 see saw seen
 seek sought sought
@@ -209,6 +218,7 @@ stride strode stridden
 strike struck struck
 string strung strung
 strive strove striven
+stucco stuccoed stuccoed stuccoes stuccoing
 stymie stymied stymied stymies stymieing
 sublet sublet sublet sublets subletting
 swear swore sworn
@@ -245,4 +255,6 @@ withhold withheld withheld
 withstand withstood withstood
 wring wrung wrung
 write wrote written
+xor xored xored xors xoring
 zero zeroed zeroed zeroes zeroing
+zinc zincked zincked zincs zincking

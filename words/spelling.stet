@@ -44,6 +44,9 @@ const stressed_at_end = Set.of(word_list("""
 // These look like a prefix and one syllable, but are stressed at the start.
 const stressed_at_start = ["mister", "resin", "revel"]
 
+// Any other two letters are said one by one, as "ok" and "id" are, so the second isn't doubled.
+const two_letter_words = ["ad", "at", "if", "in", "on", "op", "um", "up"]
+
 fn word_list(text: Str) -> List<Text> { text.words().map(word => copy word) }
 
 // The verbs that a word may go like, longest first: "co-unzip", "unzip" and "zip". Any that's too
@@ -125,6 +128,7 @@ fn stem_before_vowel(base: Str) -> Text {
 // A last consonant is doubled if it follows a single vowel that's stressed.
 fn doubles_last_letter(base: Str) -> Bool {
   word = base.cut_last('-').1 else base
+  if word.size == 2 { return two_letter_words.has(word) }
   if short_syllable_onset(word) is not none { return true }
   for stem in stems(word) {
     if stressed_at_start.has(stem) { return false }
