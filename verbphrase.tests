@@ -264,3 +264,8 @@ test "a verb that's said letter by letter, or whose last e is sounded, isn't spe
   expect clause("ID", :he, Features { voice: :passive }) == "he is ided"
   expect clause("saute", :she, Features { aspect: :progressive }) == "she is sauteing"
 }
+
+test "a negative or a contraction is refused as the verb, however it's written" {
+  verb = each("do not disturb", "to not go", "never mind", "should've gone", "let’s go", "donʼt go")
+  expect build(verb, :she, negative) fails VerbError.not_a_base_form(_)
+}
