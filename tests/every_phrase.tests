@@ -1,7 +1,9 @@
 // Tries every combination of features and subject against a plain model, which is written from
 // SPEC.md and NOTES.md and uses nothing of the package's but its types.
 
-import verbphrase { Aspect, Contractions, Features, GrammarError, Mood, Subject, Tense, Voice }
+import verbphrase {
+  Aspect, Contractions, Features, GrammarError, Mood, Subject, Tense, Verb, Voice,
+}
 
 // A verb's forms, written out by hand.
 table Sample | s: Str  | past: Str | en: Str   | ing: Str   | particles: Str {
@@ -243,6 +245,25 @@ test "every contracted phrase matches the model" {
       features = Features { ..plain, contractions }
       phrase = verbphrase.build("{verb.name}{particles}", subject, features)
       expect (phrase.text(), phrase.clause()) == contracted_model(verb, particles, name, features)
+    }
+  }
+}
+
+test "no negative or contracted statement can be mistaken for a base verb" {
+  verb = each(Sample.all)
+  contractions = each(Contractions.all)
+  for (_, name) in subjects {
+    for plain in all_features().filter(features => is_english(verb, name, features)) {
+      if plain.is_question { continue }
+      features = Features { ..plain, contractions }
+      (text, clause) = if contractions == :off {
+        model(verb, verb.particles, name, features)
+      } else {
+        contracted_model(verb, verb.particles, name, features)
+      }
+
+      if features.is_negative { expect Verb.new(text) fails :not_a_base_form(_) }
+      if clause.starts_with("{name}'") { expect Verb.new(clause) fails :not_a_base_form(_) }
     }
   }
 }

@@ -1,6 +1,7 @@
 // Reads the verb that a caller gives, such as "send" or "pick up".
 
 import unicode
+import ../grammar/rules
 import ./forms { Forms }
 
 // A verb with its forms worked out. Its particles are all the words after the first, with one space
@@ -54,6 +55,9 @@ pub fn Verb.new(text: Str) -> Verb fails VerbError {
   claim if succeeds {
     result.forms.base == base_of(given[0]) and result.particles == given[1..].join(" ")
   }
+
+  // Otherwise a phrase would have a "not" that its features don't ask for.
+  claim if succeeds { not rules.is_negation(result.forms.base) }
 
   // Listed forms beat the spelling rules.
   claim if succeeds and forms.in_list(result.forms.base) is some(listed) { result.forms == listed }
