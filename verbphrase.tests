@@ -230,7 +230,7 @@ fn complaint(verb: Str, subject: Subject, features: Features = Features {}) -> T
 test "a refusal says what's wrong" {
   expect complaint(" ", :she) == "the verb is blank"
   expect complaint("stop!", :she) == "\"stop!\" isn't a word"
-  expect complaint("Was", :she) == "\"was\" is a helping verb, and not a base form"
+  expect complaint("Was", :she) == "\"was\" isn't the base form of a main verb"
   expect complaint("go", :plural("\u{a0}")) == "the subject is blank"
   expect complaint("be", :she, Features { voice: :passive }) == "\"be\" has no passive"
   expect complaint("go", :she, imperative) == "an imperative's subject has to be \"you\""

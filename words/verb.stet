@@ -15,7 +15,7 @@ pub VerbError is Shown {
     match self {
       :blank => "the verb is blank"
       :not_a_word(word) => "\"{word}\" isn't a word"
-      :not_a_base_form(word) => "\"{word}\" is a helping verb, and not a base form"
+      :not_a_base_form(word) => "\"{word}\" isn't the base form of a main verb"
       :be_has_fixed_forms => "the forms of \"be\" can't be replaced"
     }
   }
@@ -26,6 +26,13 @@ pub VerbError is Shown {
 const helping_forms = [
   "am", "is", "are", "was", "were", "been", "being", "has", "had", "having", "does", "did", "done",
   "doing", "could", "may", "might", "must", "ought", "shall", "should", "would",
+]
+
+// The endings of "don't", "let's" and the like, with each character that's used as an apostrophe.
+const contraction_endings = [
+  "n't", "'d", "'ll", "'m", "'re", "'s", "'ve",
+  "n’t", "’d", "’ll", "’m", "’re", "’s", "’ve",
+  "nʼt", "ʼd", "ʼll", "ʼm", "ʼre", "ʼs", "ʼve",
 ]
 
 // The words that a caller wrote, without the "to" of an infinitive.
@@ -43,15 +50,21 @@ spec fn is_word(text: Str) -> Bool {
 
 spec fn base_of(word: Str) -> Text { unicode.lower(unicode.nfc(word)) }
 
-spec fn is_refused(base: Str) -> Bool {
-  helping_forms.has(base) or base == "cannot" or base.ends_with("n't") or base.ends_with("n’t")
+spec fn is_refused(base: Str, later: [Str]) -> Bool {
+  helping_forms.has(base)
+    or base is "not" | "never" | "cannot"
+    or (any ending in contraction_endings { base.ends_with(ending) })
+    or (base is "can" | "do" | "have" | "will"
+      and later.size > 0
+      and later[0].lower_ascii() == "not")
 }
 
 // Reads a base verb and any words that follow it, as in "stop", "pick up" or "look forward to".
 pub fn Verb.new(text: Str) -> Verb fails VerbError {
   spec given = given_words(text)
 
-  claim succeeds == (given.size > 0 and is_word(given[0]) and not is_refused(base_of(given[0])))
+  claim succeeds
+    == (given.size > 0 and is_word(given[0]) and not is_refused(base_of(given[0]), given[1..]))
   claim if succeeds {
     result.forms.base == base_of(given[0]) and result.particles == given[1..].join(" ")
   }
@@ -67,7 +80,14 @@ pub fn Verb.new(text: Str) -> Verb fails VerbError {
 
   first = words.first() else fail VerbError.blank
   base = unicode.lower(checked_word(first))
-  if helping_forms.has(base) or is_negated_helper(base) { fail VerbError.not_a_base_form(base) }
+  if is_never_a_base(base) { fail VerbError.not_a_base_form(base) }
+
+  // These are main verbs too, but "do not stop" would give "has done not stop".
+  is_negated = words.get(1) is some(second) and second.equals_no_case_ascii("not")
+  if is_negated and base is "can" | "do" | "have" | "will" {
+    fail VerbError.not_a_base_form("{base} not")
+  }
+
   Verb { forms: forms.of(base), particles: words[1..].join(" ") }
 }
 
@@ -99,9 +119,11 @@ pub fn Verb.with_past(text: Str, past: Str, past_participle: Str) -> Verb fails 
 
 pub fn Verb.is_be(self) -> Bool { @forms.base == "be" }
 
-// Taking "don't stop" as a verb would give "don'ts stop" and "did not don't stop".
-fn is_negated_helper(word: Str) -> Bool {
-  word == "cannot" or word.ends_with("n't") or word.ends_with("n’t")
+// Taking these as verbs would give "ised", "did not not stop" and "don'ts stop".
+fn is_never_a_base(word: Str) -> Bool {
+  helping_forms.has(word)
+    or word is "not" | "never" | "cannot"
+    or contraction_endings.any(ending => word.ends_with(ending))
 }
 
 // A word has to end in a letter, or an ending would be added to punctuation, as in "stop!ed".

@@ -34,6 +34,19 @@ test "a negated helper is refused, or a phrase could get a second \"not\"" {
   expect Verb.new(each("isn't", "won’t", "can't", "cannot")) fails :not_a_base_form(_)
 }
 
+test "a helper that's a main verb too is refused before \"not\"" {
+  expect Verb.new("Do NOT disturb") fails :not_a_base_form("do not")
+  expect Verb.new(each("can not go", "will not", "to have not gone")) fails :not_a_base_form(_)
+  expect Verb.new(each("try not to laugh", "be not afraid", "do nothing", "do it or not")) succeeds
+}
+
+test "a contraction is refused, whichever apostrophe it has" {
+  apostrophe = each("'", "’", "ʼ")
+  word = each("don't", "he'd", "we'll", "I'm", "they're", "let's", "should've")
+  expect Verb.new(word.replace("'", apostrophe)) fails :not_a_base_form(_)
+  expect Verb.new("o{apostrophe}erleap") succeeds
+}
+
 expect Verb.new(
   each("be", "have", "do", "can", "will", "need", "dare", "found", "saw", "cant")
 ) succeeds
