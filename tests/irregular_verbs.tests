@@ -109,6 +109,7 @@ const one_past_form = """
   string strings strung strung stringing
   swing swings swung swung swinging
   wring wrings wrung wrung wringing
+  countersink countersinks countersunk countersunk countersinking
   dig digs dug dug digging
   slink slinks slunk slunk slinking
   spin spins spun spun spinning
@@ -154,7 +155,6 @@ const one_past_form = """
 // The past has an a, and the participle a u.
 const three_vowels = """
   begin begins began begun beginning
-  countersink countersinks countersank countersunk countersinking
   drink drinks drank drunk drinking
   ring rings rang rung ringing
   shrink shrinks shrank shrunk shrinking

@@ -46,7 +46,7 @@ cling clung clung
 come came come
 copyread copyread copyread
 cost cost cost
-countersink countersank countersunk
+countersink countersunk countersunk
 cowrite cowrote cowritten
 creep crept crept
 crossbreed crossbred crossbred

@@ -13,9 +13,9 @@ const prefixes = ["auto", "fore", "mis", "out", "over", "pre", "re", "under", "u
 // A word that ends with one of these is a compound, and goes like it, as "hotplug" and "gatekeep"
 // do. "Hop" and "hold" couldn't be here, because of "bishop" and "threshold".
 const compound_endings = word_list("""
-  bag break breed build cap cast chat clap crop cut dog drop dwell feed fight flip flop freeze grab
-  keep map pad plot plug run scan sell ship shot slap slip snap stab step stop strip swap tag tap
-  think trap trot whip wrap write
+  bag blog break breed build cap cast chat clap crop cut dog drop dwell feed fight flip flop freeze
+  grab gram keep map pad plot plug run scan sell ship shot slap slip snap stab step stop strip swap
+  tag tap think trap trot whip wrap write
   """)
 
 // No listed verb has more bytes than this.
@@ -31,14 +31,14 @@ const onsets = Set.of(word_list("""
 // their last letter, and that aren't a known compound or just a prefix and one syllable.
 const stressed_at_end = Set.of(word_list("""
   abet abhor abut acquit admit allot annul appal aver backlog barhop bebop bedim befit befog bellhop
-  besot bestir blacktop bobsled bootleg brevet bullshit carhop catnap cobweb commit compel concur
-  confab confer control cooccur copycat corral costar deadpan debar debug decommit decontrol defer
-  defog defrag degas demob demur deprogram deref deter diagram disbar disinter dispel distil dogleg
-  dognap embed emit enrol enthral equip excel expel extol flimflam format fulfil hedgehop hobnob
-  humbug imbed impel incur infer instal instil inter intermit japan jetlag jitterbug kidnap leapfrog
-  liveblog lollygag manumit microblog monogram nightclub nonplus occur omit patrol permit pettifog
-  photoshop photostat program propel ramrod rappel roundtrip shadowban shotgun somerset submit
-  subset sunset suntan surplus teargas transfer transmit waterlog wigwag wildcat workshop zigzag
+  besot bestir blacktop bobsled bootleg brevet bullshit carhop catnap checksum cobweb commit compel
+  concur confab confer control cooccur copycat corral costar deadpan debar debug decommit decontrol
+  defer defog defrag degas demob demur deref deter disbar disbud disinter dispel distil dogleg
+  dognap embed emit enrol enthral equip excel expel extol flimflam footslog format fulfil hedgehop
+  hobnob humbug imbed impel incur infer instal instil inter intermit japan jetlag jitterbug kidnap
+  leapfrog lollygag manumit nightclub nonplus occur omit patrol permit pettifog photoshop photostat
+  propel ramrod rappel roundtrip shadowban shotgun somerset submit subset sunset suntan surplus
+  teargas transfer transmit waterlog wigwag wildcat workshop zigzag
   """))
 
 // These look like a prefix and one syllable, but are stressed at the start.

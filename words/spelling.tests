@@ -88,11 +88,11 @@ const doubled_pasts = word_list("""
   bebopped blacktopped photoshopped
   catnapped dognapped
   kidnapped
-  backlogged befogged defogged leapfrogged liveblogged microblogged waterlogged
+  backlogged befogged defogged leapfrogged footslogged waterlogged
   defragged jetlagged zigzagged bootlegged debugged humbugged
-  bedimmed deprogrammed diagrammed monogrammed programmed
+  bedimmed checksummed
   deadpanned shadowbanned suntanned
-  hobnobbed embedded imbedded nonplussed teargassed
+  hobnobbed disbudded embedded imbedded nonplussed teargassed
   besotted decommitted subsetted sunsetted bobsledded ramrodded shotgunned decontrolled
   barhopped workshopped
   doglegged jitterbugged lollygagged
@@ -192,7 +192,8 @@ const compound_pasts = word_list("""
   landslipped sideslipped gridsnapped backstabbed goosestepped sidestepped backstopped hardstopped
   weatherstripped byteswapped hotswapped geotagged hashtagged subtagged doubletapped wiretapped
   bootstrapped entrapped mousetrapped foxtrotted bullwhipped horsewhipped enwrapped giftwrapped
-  shrinkwrapped wordwrapped
+  shrinkwrapped wordwrapped liveblogged microblogged deprogrammed diagrammed instagrammed
+  microprogrammed monogrammed programmed
   """)
 
 test "a compound doubles like the verb that it ends with, whatever comes first" {
