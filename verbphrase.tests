@@ -234,6 +234,13 @@ test "a refusal says what's wrong" {
   expect complaint("go", :plural("\u{a0}")) == "the subject is blank"
   expect complaint("be", :she, Features { voice: :passive }) == "\"be\" has no passive"
   expect complaint("go", :she, imperative) == "an imperative's subject has to be \"you\""
+  expect complaint("go", :you, Features { ..imperative, tense: :past })
+    == "an imperative has to be in the present tense"
+  expect complaint("go", :you, Features { ..imperative, is_question: true })
+    == "a question can't be imperative"
+  expect complaint("go", :she, Features { ..subjunctive, is_question: true })
+    == "a question can't be subjunctive"
+  expect "{VerbError.be_has_fixed_forms}" == "the forms of \"be\" can't be replaced"
 }
 
 test "a subject is written as it's given, without the space around it" {

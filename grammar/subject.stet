@@ -9,6 +9,9 @@ pub type Subject = i | you | he | she | it | we | they | singular(Text) | plural
 pub type Agreement = first_singular | third_singular | other
 
 pub fn Subject.words(self) -> Str {
+  // The claims about a phrase take its subject from here, so none of a caller's may be lost.
+  claim if self is :singular(given) | :plural(given) { result == unicode.trim(given) }
+
   match self {
     :i => "I"
     :you => "you"

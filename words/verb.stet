@@ -99,7 +99,7 @@ pub fn Verb.with_past(text: Str, past: Str, past_participle: Str) -> Verb fails 
       and result.forms.past_participle == checked_word(past_participle)
   }
 
-  // It refuses nothing else, and changes nothing else.
+  // It refuses what `Verb.new` does, "be" and a form that's no word. It changes nothing else.
   claim if Verb.new(text) returns usual {
     succeeds == (usual.forms.base != "be" and is_word(past) and is_word(past_participle))
       and if succeeds {
@@ -108,6 +108,8 @@ pub fn Verb.with_past(text: Str, past: Str, past_participle: Str) -> Verb fails 
           and result.forms.present_participle == usual.forms.present_participle
           and result.particles == usual.particles
       }
+  } else {
+    fails
   }
 
   var verb = Verb.new(text)
