@@ -11,6 +11,16 @@
    returned. Text alone is ambiguous: "put" is present or past, and "lay" belongs to two verbs.
 4. **Which moods and which spelling?** SPEC.md names none. The moods are the indicative,
    conditional, subjunctive and imperative, and the spelling is American.
+5. **Which sense should a verb with two have?** It gets its irregular forms, as SPEC.md asks, so
+   "lie to him" gives "lay to him", and the passive of "bear" is "was borne". `Verb.with_past` gives
+   the other sense. The package could instead list phrases such as "lie to" and "lie about".
+6. **Should more input that isn't one base verb be refused or mended?** The first word is inflected
+   whatever it is, with no error: "sented", "quicklied run", "copied and paste", "logined" and
+   "log-inned". A guess would also hit good input, such as "found", "rally round" and "go and see".
+7. **Should a verb keep its capitals?** It's put in lower case, so "DM" and "OK" give "dmed" and
+   "oked". Keeping them would give "DMed", but "Send" would then give "Sent" or "has Sent".
+8. **Should a caller be able to give the "s" and "ing" forms too?** Only the past forms can be
+   given, so a wrong "ing" form, such as "bitroting", can only be mended in this package's lists.
 
 ## Rules that must always hold
 1. Only the first verb of a phrase changes with the subject.
@@ -28,10 +38,10 @@
   their capitals, with one space between each two.
 - A verb's first word has only letters, digits, hyphens and apostrophes, and ends in a letter. Only
   the part after its last hyphen is inflected.
-- A verb is taken to be in its base form, so "sent" gives "sented". Only the forms of helpers are
-  refused, including negated ones such as "don't", since "found" and "saw" are base forms too.
 - "Can" and "will" are read as ordinary verbs, as in "cans peaches". There are no modal features.
-- A verb with two senses gets its irregular forms: "lay", "hung", "shone" and "borne".
+- "Can", "will", "do" and "have" are refused when "not" comes next. Any other "not" after the verb
+  is kept as a particle, as in "try not to laugh".
+- A verb of two letters is taken for initials, as "ok" is, unless it's a common word such as "up".
 - "Have" as a main verb takes "do", as in "doesn't have", and is never shortened.
 - Any verb but "be" can be made passive, and any can be made progressive.
 - A pronoun that's given as text agrees and contracts as that pronoun, so `:singular("You")` gives

@@ -54,13 +54,15 @@ A subject is `:i`, `:you`, `:he`, `:she`, `:it`, `:we`, `:they`, `:singular("the
 | subjunctive | were | be | were to be |
 | imperative | | be | |
 
-A call fails with a `VerbError` if the verb is blank, isn't a word, or is a helper such as "was",
-"must" or "don't". It fails with a `GrammarError` for a blank subject, the passive of "be", a
-subjunctive question, or a command that's a question, isn't in the present or isn't said to "you".
+A call fails with a `VerbError` if the verb is blank or isn't a word, or if it's a helper ("was",
+"must"), a negative ("not", "never", "do not") or a contraction ("don't", "let's"). It fails with a
+`GrammarError` for a blank subject, the passive of "be", a subjunctive question, or a command that's
+a question, isn't in the present or isn't said to "you".
 
-Spelling is American. words/irregular.txt lists the irregular verbs, and a prefix keeps them so, as
-in "resent" and "co-wrote". Spelling doesn't show stress, so a rare verb of several syllables may
-miss its doubled consonant. `Verb.with_past` can mend its past forms.
+Spelling is American. words/irregular.txt lists the irregular verbs. Prefixes leave a verb's forms
+alone, as in "resent" and "co-wrote", and so do common compounds, as in "gatekept" and "hotplugged".
+Another compound, or a rare verb that's stressed at its end, may come out regular or miss its
+doubled consonant. `Verb.with_past` can mend its past forms, but not its "ing" form.
 
 ## What's proved
 These hold for every verb, subject and combination of features. grammar/rules.stet states most of
@@ -69,12 +71,14 @@ them, and proved.stet has those that span several calls.
   gave it. The verb is your first word in lower case, after any "to", and the rest are its
   particles.
 - `text()` and `clause()` are exactly the chain of verbs, any subject and "not", and the particles,
-  in the right order, with a space between each two and the contractions that you asked for.
+  in the right order, with a space between each two and the contractions that you asked for. A
+  subject that you give as text only loses the space around it.
 - The main verb is the last of the chain, in the form that the features and the subject call for,
   and the phrase ends with its particles.
 - A listed verb's phrase has its listed form, whatever the spelling rules say. "Be" has its own
   table, which is proved to give "am", "was" and the rest when it's the main verb.
-- `Verb.with_past` keeps the two forms that you give it, and changes nothing else.
+- `Verb.with_past` keeps the two forms that you give it, and changes nothing else. It refuses every
+  verb that `build` refuses with a `VerbError`.
 - No verb after the first changes with the subject.
 - A negative phrase adds one "not" or "n't", and any other phrase adds none. It follows the first
   verb, with only a question's subject between, and that verb is a helper or a form of "be".
@@ -93,9 +97,10 @@ no verb is there twice.
   combination of features and kind of subject is compared with a plain model, with and without
   contractions, for "be" and four other verbs. Other verbs get the same helpers, as proved above.
 - **That the list of irregular verbs is read correctly and is right English.** Each verb's five
-  forms are compared with a second list that was written by hand, alone and after each prefix. No
-  published dictionary was used, and a verb that's missing from both lists isn't noticed.
-- **The spelling rules,** by examples. Each listed stressed verb and consonant cluster has one.
-- **How the seven pronouns are spelled, and which helpers' forms are refused as verbs.** The claims
-  take both from the code, and the tests try each one.
+  forms are compared with a second list that was written by hand, alone and after each prefix.
+- **The spelling rules, prefixes and compounds.** Each listed stressed verb, consonant cluster and
+  ending of a compound has an example, and runs of prefixes are generated. About a thousand verbs
+  are checked against a spell checker's dictionary. A verb that it lacks may be wrong unnoticed.
+- **How the seven pronouns are spelled, and which helpers' forms and contractions are refused as
+  verbs.** The claims take these from the code, and the tests try each one.
 - **Which reason an error gives, and its message,** by examples.
