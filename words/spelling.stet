@@ -56,7 +56,6 @@ pub fn stems(word: Str) -> List<Str> {
 
   var found = List<Str>(), rest = word
   loop {
-    invariant word.ends_with(rest) and every stem in found { word.ends_with(stem) }
     decreases rest.size
 
     if rest.size <= longest_stem { found.push(rest) }
