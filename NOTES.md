@@ -20,7 +20,7 @@
 7. **Should a verb keep its capitals?** It's put in lower case, so "DM" and "OK" give "dmed" and
    "oked". Keeping them would give "DMed", but "Send" would then give "Sent" or "has Sent".
 8. **Should a caller be able to give the "s" and "ing" forms too?** Only the past forms can be
-   given, so a wrong "ing" form, such as "bitroting", can only be mended in this package's lists.
+   given, so a wrong "ing" form, such as "codemoding", can only be mended in this package's lists.
 
 ## Rules that must always hold
 1. Only the first verb of a phrase changes with the subject.
