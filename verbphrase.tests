@@ -276,3 +276,21 @@ test "a negative or a contraction is refused as the verb, however it's written" 
   verb = each("do not disturb", "to not go", "never mind", "should've gone", "let’s go", "donʼt go")
   expect build(verb, :she, negative) fails VerbError.not_a_base_form(_)
 }
+
+const past = Features { tense: :past }
+
+test "\"lie to\" and \"lie about\" have forms of their own" {
+  expect build("lie to him", :she, past).text() == "lied to him"
+  expect build("lie About her age", :she, Features { aspect: :perfect }).text()
+    == "has lied About her age"
+  expect build("lie About her age", :she, Features { aspect: :progressive }).text()
+    == "is lying About her age"
+}
+
+test "any other \"lie\" keeps \"lay\", and so does one whose past is given" {
+  later = each("", " down", " together", " next to him")
+  expect build("lie{later}", :she, past).text() == "lay{later}"
+
+  north = Verb.with_past("lie to the north", "lay", "lain")
+  expect Phrase.new(north, :she, past).text() == "lay to the north"
+}
