@@ -11,9 +11,6 @@
    returned. Text alone is ambiguous: "put" is present or past, and "lay" belongs to two verbs.
 4. **Which moods and which spelling?** SPEC.md names none. The moods are the indicative,
    conditional, subjunctive and imperative, and the spelling is American.
-5. **Which sense should a verb with two have?** It gets its irregular forms, as SPEC.md asks, so
-   "lie to him" gives "lay to him", and the passive of "bear" is "was borne". `Verb.with_past` gives
-   the other sense. The package could instead list phrases such as "lie to" and "lie about".
 6. **Should more input that isn't one base verb be refused or mended?** The first word is inflected
    whatever it is, with no error: "sented", "quicklied run", "copied and paste", "logined" and
    "log-inned". A guess would also hit good input, such as "found", "rally round" and "go and see".

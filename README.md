@@ -64,6 +64,12 @@ alone, as in "resent" and "co-wrote", and so do common compounds, as in "gatekep
 Another compound, or a rare verb that's stressed at its end, may come out regular or miss its
 doubled consonant. `Verb.with_past` can mend its past forms, but not its "ing" form.
 
+"Lie" gives "lied" when the very next word is "to" or "about", and otherwise "lay" and "lain". That
+can be the wrong sense, so for "lay to the north", use
+`Verb.with_past("lie to the north", "lay", "lain")`. Any other verb with two senses has one set of
+forms. The passive of "bear" is "was borne", and `Verb.with_past("bear", "bore", "born")` gives
+"was born".
+
 ## What's proved
 These hold for every verb, subject and combination of features. grammar/rules.stet states most of
 them, and proved.stet has those that span several calls.
@@ -77,6 +83,8 @@ them, and proved.stet has those that span several calls.
   and the phrase ends with its particles.
 - A listed verb's phrase has its listed form, whatever the spelling rules say. "Be" has its own
   table, which is proved to give "am", "was" and the rest when it's the main verb.
+- "Lie to" and "lie about" have "lied" as their past and participle. No other verb's forms depend on
+  the words after it.
 - `Verb.with_past` keeps the two forms that you give it, and changes nothing else. It refuses every
   verb that `build` refuses with a `VerbError`.
 - No verb after the first changes with the subject.

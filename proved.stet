@@ -5,6 +5,7 @@ import ./grammar/rules
 import ./grammar/subject as subjects { Agreement }
 import ./verbphrase { Features, Phrase, Subject, Tense, Verb }
 import ./words/forms
+import ./words/verb as verbs
 
 pub proof fn only_the_first_verb_agrees(
   verb: Verb,
@@ -44,7 +45,7 @@ pub proof fn a_phrase_ends_with_its_verb(phrase: Phrase) {
 // A listed form beats the spelling rules, all the way to the text that a caller gets.
 pub proof fn listed_forms_reach_the_text(verb: Str, subject: Subject, features: Features) {
   claim if verbphrase.build(verb, subject, features) returns phrase
-      and forms.in_list(phrase.verb.forms.base) is some(listed)
+      and forms.in_list(phrase.verb.forms.base, verbs.word_after(verb)) is some(listed)
       and listed.base != "be" {
     word = rules.main_verb(listed, subjects.agreement(subject), features)
 

@@ -294,3 +294,9 @@ test "any other \"lie\" keeps \"lay\", and so does one whose past is given" {
   north = Verb.with_past("lie to the north", "lay", "lain")
   expect Phrase.new(north, :she, past).text() == "lay to the north"
 }
+
+test "the passive of \"bear\" is \"borne\", unless \"born\" is given" {
+  passive = Features { ..past, voice: :passive }
+  expect build("bear", :she, passive).text() == "was borne"
+  expect Phrase.new(Verb.with_past("bear", "bore", "born"), :she, passive).text() == "was born"
+}

@@ -1,7 +1,7 @@
 // A program that uses the package. It prints an activity feed, and then tells a story in two
 // tenses.
 
-import verbphrase { Features, Phrase, Subject, Verb }
+import verbphrase { Features, Subject }
 
 fn print_feed() {
   done = Features { aspect: :perfect, voice: :passive }
@@ -18,11 +18,10 @@ fn print_feed() {
 
 fn print_story() {
   casual = Features { contractions: :everywhere }
-  lie = Verb.with_past("lie to him", "lied", "lied")  // Plain "lie" gives "lay" and "lain".
   story = [
     verbphrase.build("stop", :singular("The train"), Features { ..casual, is_negative: true }),
     verbphrase.build("run away", :she, Features { ..casual, aspect: :progressive }),
-    Phrase.new(lie, :she, Features { ..casual, aspect: :perfect }),
+    verbphrase.build("lie to him", :she, Features { ..casual, aspect: :perfect }),
   ]
 
   for tense in [verbphrase.Tense.present, verbphrase.Tense.past] {

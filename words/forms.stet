@@ -42,15 +42,31 @@ fn read_list(lines: Str) -> Map<Text, Forms> {
   list
 }
 
-// The forms that irregular.txt gives for a verb, if it has them.
-pub spec fn in_list(base: Str) -> Forms? { irregular.get(base) }
+const tell_a_lie = Forms {
+  base: "lie",
+  third_singular: "lies",
+  past: "lied",
+  past_participle: "lied",
+  present_participle: "lying",
+}
 
-// Returns the forms of a base verb, which is one word in lower case.
-pub fn of(base: Str) -> Forms {
+// Phrases whose second word gives the verb another sense, which has forms of its own.
+table listed_phrase(base: Str, next_word: Str) -> Forms? {
+  "lie" | "to" or "about" => tell_a_lie
+  _     | _               => none
+}
+
+// The forms that are listed for a verb with its next word, or else in irregular.txt.
+pub spec fn in_list(base: Str, next_word: Str) -> Forms? {
+  listed_phrase(base, next_word) else irregular.get(base)
+}
+
+// Returns the forms of a base verb, given any word that follows it. Each is one word in lower case.
+pub fn of(base: Str, next_word: Str = "") -> Forms {
   claim result.base == base
-  claim if in_list(base) is some(listed) { result == listed }
+  claim if in_list(base, next_word) is some(listed) { result == listed }
 
-  look_up(base, irregular)
+  listed_phrase(base, next_word) else look_up(base, irregular)
 }
 
 fn look_up(base: Str, list: Map<Text, Forms>) -> Forms {

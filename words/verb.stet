@@ -41,6 +41,9 @@ spec fn given_words(text: Str) -> [Str] {
   if words.size > 1 and words[0].lower_ascii() == "to" { words[1..] } else { words }
 }
 
+// The word after the verb in lower case, or "" if there's none.
+pub spec fn word_after(text: Str) -> Text { (given_words(text).get(1) else "").lower_ascii() }
+
 spec fn is_word(text: Str) -> Bool {
   chars = unicode.nfc(text).char_list()
   chars.size > 0
@@ -73,7 +76,18 @@ pub fn Verb.new(text: Str) -> Verb fails VerbError {
   claim if succeeds { not rules.is_negation(result.forms.base) }
 
   // Listed forms beat the spelling rules.
-  claim if succeeds and forms.in_list(result.forms.base) is some(listed) { result.forms == listed }
+  claim if succeeds and forms.in_list(result.forms.base, word_after(text)) is some(listed) {
+    result.forms == listed
+  }
+
+  // Only "lie to" and "lie about" have other forms than their verb has alone.
+  claim if succeeds {
+    if result.forms.base == "lie" and word_after(text) is "to" | "about" {
+      result.forms.past == "lied" and result.forms.past_participle == "lied"
+    } else {
+      result.forms == forms.of(result.forms.base)
+    }
+  }
 
   var words = unicode.words(text)
   if words.size > 1 and words[0].equals_no_case_ascii("to") { _ = words.remove(0) }
@@ -83,12 +97,12 @@ pub fn Verb.new(text: Str) -> Verb fails VerbError {
   if is_never_a_base(base) { fail VerbError.not_a_base_form(base) }
 
   // These are main verbs too, but "do not stop" would give "has done not stop".
-  is_negated = words.get(1) is some(second) and second.equals_no_case_ascii("not")
-  if is_negated and base is "can" | "do" | "have" | "will" {
+  next_word = (words.get(1) else "").lower_ascii()
+  if next_word == "not" and base is "can" | "do" | "have" | "will" {
     fail VerbError.not_a_base_form("{base} not")
   }
 
-  Verb { forms: forms.of(base), particles: words[1..].join(" ") }
+  Verb { forms: forms.of(base, next_word), particles: words[1..].join(" ") }
 }
 
 // Makes a verb with forms of your own, for one that isn't listed or that has two senses, as in
