@@ -300,3 +300,16 @@ test "the passive of \"bear\" is \"borne\", unless \"born\" is given" {
   expect build("bear", :she, passive).text() == "was borne"
   expect Phrase.new(Verb.with_past("bear", "bore", "born"), :she, passive).text() == "was born"
 }
+
+test "\"login\" and its like are read as a verb and a particle" {
+  expect build(each("login", "Log-In", "to LOGIN"), :she, past).text() == "logged in"
+  expect build("signup for the course", :she, Features { ..question, aspect: :progressive }).text()
+    == "is she signing up for the course"
+  expect build("setup", :it, Features { aspect: :perfect, voice: :passive }).text()
+    == "has been set up"
+
+  denial = build("checkout", :she, Features { ..contracted, tense: :past, is_negative: true })
+  expect denial.text() == "didn't check out" and denial.recast(:future).text() == "won't check out"
+}
+
+expect build("one-up", :she, past).text() == "one-upped"
