@@ -1,4 +1,5 @@
-// Checks which words after a verb change its forms, and that no others do.
+// Checks which words after a verb change its forms, and which first words are read as a verb and a
+// particle.
 
 import verbphrase { Forms, Verb }
 
@@ -61,5 +62,50 @@ test "only the very next word counts, whatever the capitals and the spacing" (ca
     written = with_capitals(word, capitals >> 3)
     verb = Verb.new("{lead}{with_capitals("lie", capitals)}{space}{written}{later}")
     expect verb.forms == right_forms("lie", word) and verb.particles == written + later
+  }
+}
+
+// The verbs that people write as one word, with each particle that they join. These are written by
+// hand too.
+const joining: List<(Text, List<Text>)> = [
+  ("back", ["up"]),
+  ("check", ["in", "out"]),
+  ("log", ["in", "off", "on", "out"]),
+  ("set", ["up"]),
+  ("sign", ["in", "out", "up"]),
+]
+
+test "a joined verb is the same as its two words, however it's written" (
+  capitals: u16,
+  rest: Text,
+) {
+  lead = each("", "To ")
+  hyphen = each("", "-")
+  later = each("", " Ann", " {rest}")
+  for (verb, particles) in joining {
+    for particle in particles {
+      joined = lead + with_capitals("{verb}{hyphen}{particle}", capitals) + later
+      apart = "{verb} {particle}{later}"
+      expect Verb.new(joined) == Verb.new(apart)
+      expect Verb.with_past(joined, "Xed", "Xen") == Verb.with_past(apart, "Xed", "Xen")
+    }
+  }
+}
+
+test "no other word is split" {
+  front = each("", "re", "co-", "b")
+  between = each("", "-", "--", "'")
+  ending = each("", "s", "-now")
+  for verb in "back check log set sign break look one pick plug roll".words() {
+    for particle in "back down in into off on out over up".words() {
+      word = "{front}{verb}{between}{particle}{ending}"
+      is_listed = joining.any(((listed, particles)) => {
+        particles.any(joined => word == "{listed}{joined}" or word == "{listed}-{joined}")
+      })
+
+      if is_listed { continue }
+      whole = Verb.new("{word} login")
+      expect whole.forms.base == word and whole.particles == "login"
+    }
   }
 }
