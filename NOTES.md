@@ -11,9 +11,6 @@
    returned. Text alone is ambiguous: "put" is present or past, and "lay" belongs to two verbs.
 4. **Which moods and which spelling?** SPEC.md names none. The moods are the indicative,
    conditional, subjunctive and imperative, and the spelling is American.
-6. **Should more input that isn't one base verb be refused or mended?** The first word is inflected
-   whatever it is, with no error: "sented", "quicklied run", "copied and paste", "logined" and
-   "log-inned". A guess would also hit good input, such as "found", "rally round" and "go and see".
 7. **Should a verb keep its capitals?** It's put in lower case, so "DM" and "OK" give "dmed" and
    "oked". Keeping them would give "DMed", but "Send" would then give "Sent" or "has Sent".
 8. **Should a caller be able to give the "s" and "ing" forms too?** Only the past forms can be
@@ -34,7 +31,7 @@
 - The verb's first word is put in lower case, and a "to" before it is dropped. Later words keep
   their capitals, with one space between each two.
 - A verb's first word has only letters, digits, hyphens and apostrophes, and ends in a letter. Only
-  the part after its last hyphen is inflected.
+  the part after its last hyphen is inflected, unless it's split as "log-in" is.
 - "Can" and "will" are read as ordinary verbs, as in "cans peaches". There are no modal features.
 - "Can", "will", "do" and "have" are refused when "not" comes next. Any other "not" after the verb
   is kept as a particle, as in "try not to laugh".

@@ -70,12 +70,19 @@ can be the wrong sense, so for "lay to the north", use
 forms. The passive of "bear" is "was borne", and `Verb.with_past("bear", "bore", "born")` gives
 "was born".
 
+Eleven words are read as a verb and its particle, so that "login" gives "logged in": login, logout,
+logon, logoff, signin, signup, signout, checkin, checkout, setup and backup. They may have any
+capitals, or a hyphen before the particle. `Verb.with_past` splits them too, so give it "logged" and
+not "logged-in". Any other first word is taken for a base verb, so "sent" gives "sented", and
+"copy and paste" gives "copied and paste".
+
 ## What's proved
 These hold for every verb, subject and combination of features. grammar/rules.stet states most of
 them, and proved.stet has those that span several calls.
 - `build` fails in just the cases above, and otherwise keeps the subject and the features that you
   gave it. The verb is your first word in lower case, after any "to", and the rest are its
-  particles.
+  particles. If that word is split, as "login" is, its second part is the first particle, and only a
+  hyphen is lost.
 - `text()` and `clause()` are exactly the chain of verbs, any subject and "not", and the particles,
   in the right order, with a space between each two and the contractions that you asked for. A
   subject that you give as text only loses the space around it.
@@ -109,6 +116,8 @@ no verb is there twice.
 - **The spelling rules, prefixes and compounds.** Each listed stressed verb, consonant cluster and
   ending of a compound has an example, and runs of prefixes are generated. About a thousand verbs
   are checked against a spell checker's dictionary. A verb that it lacks may be wrong unnoticed.
+- **Which words are split.** Each of the eleven is compared with its two words, and thousands of
+  words like them are checked to stay whole.
 - **How the seven pronouns are spelled, and which helpers' forms and contractions are refused as
   verbs.** The claims take these from the code, and the tests try each one.
 - **Which reason an error gives, and its message,** by examples.

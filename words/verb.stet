@@ -35,6 +35,35 @@ const contraction_endings = [
   "nʼt", "ʼd", "ʼll", "ʼm", "ʼre", "ʼs", "ʼve",
 ]
 
+// People write these as one word, but the ending belongs on the verb: "logged in", not "logined".
+const joined_verbs: List<(Text, Text)> = [
+  ("log", "in"),
+  ("log", "out"),
+  ("log", "on"),
+  ("log", "off"),
+  ("sign", "in"),
+  ("sign", "up"),
+  ("sign", "out"),
+  ("check", "in"),
+  ("check", "out"),
+  ("set", "up"),
+  ("back", "up"),
+]
+
+fn verb_and_particle(word: Str) -> (Str, Str)? {
+  claim if result is some((verb, particle)) {
+    (word == verb + particle or word == verb + "-" + particle) and not rules.is_negation(verb)
+  }
+
+  for (verb, particle) in joined_verbs {
+    if word.strip_prefix(verb) is some(rest) and rest.trim_prefix("-") == particle {
+      return (verb, particle)
+    }
+  }
+
+  none
+}
+
 // The words that a caller wrote, without the "to" of an infinitive.
 spec fn given_words(text: Str) -> [Str] {
   words = unicode.words(text)
@@ -42,7 +71,14 @@ spec fn given_words(text: Str) -> [Str] {
 }
 
 // The word after the verb in lower case, or "" if there's none.
-pub spec fn word_after(text: Str) -> Text { (given_words(text).get(1) else "").lower_ascii() }
+pub spec fn word_after(text: Str) -> Text {
+  given = given_words(text)
+  if given.size > 0 and verb_and_particle(base_of(given[0])) is some((_, particle)) {
+    return particle
+  }
+
+  (given.get(1) else "").lower_ascii()
+}
 
 spec fn is_word(text: Str) -> Bool {
   chars = unicode.nfc(text).char_list()
@@ -69,7 +105,12 @@ pub fn Verb.new(text: Str) -> Verb fails VerbError {
   claim succeeds
     == (given.size > 0 and is_word(given[0]) and not is_refused(base_of(given[0]), given[1..]))
   claim if succeeds {
-    result.forms.base == base_of(given[0]) and result.particles == given[1..].join(" ")
+    word = base_of(given[0])
+    if verb_and_particle(word) is some((verb, particle)) {
+      result.forms.base == verb and result.particles == ([particle] + given[1..]).join(" ")
+    } else {
+      result.forms.base == word and result.particles == given[1..].join(" ")
+    }
   }
 
   // Otherwise a phrase would have a "not" that its features don't ask for.
@@ -100,6 +141,10 @@ pub fn Verb.new(text: Str) -> Verb fails VerbError {
   next_word = (words.get(1) else "").lower_ascii()
   if next_word == "not" and base is "can" | "do" | "have" | "will" {
     fail VerbError.not_a_base_form("{base} not")
+  }
+
+  if verb_and_particle(base) is some((verb, particle)) {
+    return Verb { forms: forms.of(verb, particle), particles: ([particle] + words[1..]).join(" ") }
   }
 
   Verb { forms: forms.of(base, next_word), particles: words[1..].join(" ") }
