@@ -107,7 +107,7 @@ fn mood_helpers(features: Features) -> List<Helper> {
     (:conditional, _) => [:would]
     (:subjunctive, :future) => [:were, :to]
 
-    // "Not" can't follow a bare subjunctive or command, even "be". See the questions in NOTES.md.
+    // "Not" can't follow a bare subjunctive or command, even "be". See the rules in NOTES.md.
     (:subjunctive, :present) if features.is_negative => [:should]
     (:imperative, _) if features.is_negative => [:do]
     else => []
