@@ -33,6 +33,7 @@ demo/main.stet is a longer example, with an activity feed and a story.
 | `phrase.clause()` | The phrase with its subject. A command has none. |
 | `phrase.recast(tense)` | The same phrase in another tense. |
 | `Verb.with_past(verb, past, participle)` | A verb with forms of your own, such as "hanged" or "burnt". |
+| `Verb.with_forms(verb, s_form, past, participle, ing_form)` | A verb whose five forms are all written as you give them, with their capitals. |
 | `Phrase.new(verb, subject, features)` | Like `build`, for a `Verb`. |
 
 A subject is `:i`, `:you`, `:he`, `:she`, `:it`, `:we`, `:they`, `:singular("the parcel")` or
@@ -57,12 +58,20 @@ A subject is `:i`, `:you`, `:he`, `:she`, `:it`, `:we`, `:they`, `:singular("the
 A call fails with a `VerbError` if the verb is blank or isn't a word, or if it's a helper ("was",
 "must"), a negative ("not", "never", "do not") or a contraction ("don't", "let's"). It fails with a
 `GrammarError` for a blank subject, the passive of "be", a subjunctive question, or a command that's
-a question, isn't in the present or isn't said to "you".
+a question, isn't in the present or isn't said to "you". `Verb.with_past` and `Verb.with_forms` also
+fail with a `VerbError` for "be", and for a form that isn't one word.
 
 Spelling is American. words/irregular.txt lists the irregular verbs. Prefixes leave a verb's forms
 alone, as in "resent" and "co-wrote", and so do common compounds, as in "gatekept" and "hotplugged".
 Another compound, or a rare verb that's stressed at its end, may come out regular or miss its
-doubled consonant. `Verb.with_past` can mend its past forms, but not its "ing" form.
+doubled consonant. `build` also puts its verb in lower case, so "DM" gives "dmed". `Verb.with_forms`
+mends both:
+
+```stet
+dm = verbphrase.Verb.with_forms("DM Ann", "DMs", "DM'd", "DM'd", "DMing")
+typing = verbphrase.Phrase.new(dm, :she, Features { aspect: :progressive })
+Console.print(typing.text())  // is DMing Ann
+```
 
 "Lie" gives "lied" when the very next word is "to" or "about", and otherwise "lay" and "lain". That
 can be the wrong sense, so for "lay to the north", use
@@ -73,8 +82,8 @@ forms. The passive of "bear" is "was borne", and `Verb.with_past("bear", "bore",
 Eleven words are read as a verb and its particle, so that "login" gives "logged in": login, logout,
 logon, logoff, signin, signup, signout, checkin, checkout, setup and backup. They may have any
 capitals, or a hyphen before the particle. `Verb.with_past` splits them too, so give it "logged" and
-not "logged-in". Any other first word is taken for a base verb, so "sent" gives "sented", and
-"copy and paste" gives "copied and paste".
+not "logged-in". `Verb.with_forms` splits nothing. Any other first word is taken for a base verb, so
+"sent" gives "sented", and "copy and paste" gives "copied and paste".
 
 ## What's proved
 These hold for every verb, subject and combination of features. grammar/rules.stet states most of
@@ -88,12 +97,15 @@ them, and proved.stet has those that span several calls.
   subject that you give as text only loses the space around it.
 - The main verb is the last of the chain, in the form that the features and the subject call for,
   and the phrase ends with its particles.
-- A listed verb's phrase has its listed form, whatever the spelling rules say. "Be" has its own
+- `build` gives a listed verb its listed form, whatever the spelling rules say. "Be" has its own
   table, which is proved to give "am", "was" and the rest when it's the main verb.
-- "Lie to" and "lie about" have "lied" as their past and participle. No other verb's forms depend on
+- It gives "lie to" and "lie about" the past and participle "lied". No other verb's forms depend on
   the words after it.
-- `Verb.with_past` keeps the two forms that you give it, and changes nothing else. It refuses every
-  verb that `build` refuses with a `VerbError`.
+- `Verb.with_past` keeps the two forms that you give it, apart from joining a combining accent to
+  its letter, and changes nothing else. It refuses every verb that `build` refuses with a
+  `VerbError`.
+- `Verb.with_forms` keeps all five forms byte for byte, and a phrase shows the one that it calls
+  for, even after recasting. It refuses just the verbs and forms that `Verb.with_past` does.
 - No verb after the first changes with the subject.
 - A negative phrase adds one "not" or "n't", and any other phrase adds none. It follows the first
   verb, with only a question's subject between, and that verb is a helper or a form of "be".

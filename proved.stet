@@ -3,7 +3,7 @@
 import ./grammar/chain
 import ./grammar/rules
 import ./grammar/subject as subjects { Agreement }
-import ./verbphrase { Features, Phrase, Subject, Tense, Verb }
+import ./verbphrase { Features, Forms, Phrase, Subject, Tense, Verb }
 import ./words/forms
 import ./words/verb as verbs
 
@@ -56,6 +56,32 @@ pub proof fn listed_forms_reach_the_text(verb: Str, subject: Subject, features: 
   if verbphrase.build(verb, subject, features) returns phrase and phrase.verb.forms.base != "be" {
     a_phrase_ends_with_its_verb(phrase)
   }
+}
+
+// The forms that a caller gives reach the text too, byte for byte, in whichever tense it's recast.
+pub fn show_given_forms(
+  given: Forms,
+  subject: Subject,
+  features: Features,
+  tense: Tense,
+) -> Phrase {
+  claim if succeeds {
+    base = verbs.given_words(given.base)[0]
+    word = rules.main_verb(Forms { ..given, base }, subjects.agreement(subject), Features {
+      ..features,
+      tense,
+    })
+
+    ends_with_verb(result.text(), word, result.verb.particles)
+      and ends_with_verb(result.clause(), word, result.verb.particles)
+  }
+
+  verb = Verb.with_forms(
+    given.base, given.third_singular, given.past, given.past_participle, given.present_participle,
+  )
+  phrase = Phrase.new(verb, subject, features).recast(tense)
+  proof a_phrase_ends_with_its_verb(phrase)
+  phrase
 }
 
 pub fn recast_and_back(phrase: Phrase, tense: Tense) -> Phrase {

@@ -2,7 +2,7 @@
 // SPEC.md and NOTES.md and uses nothing of the package's but its types.
 
 import verbphrase {
-  Aspect, Contractions, Features, GrammarError, Mood, Subject, Tense, Verb, Voice,
+  Aspect, Contractions, Features, GrammarError, Mood, Phrase, Subject, Tense, Verb, Voice,
 }
 
 // A verb's forms, written out by hand.
@@ -264,6 +264,32 @@ test "no negative or contracted statement can be mistaken for a base verb" {
 
       if features.is_negative { expect Verb.new(text) fails :not_a_base_form(_) }
       if clause.starts_with("{name}'") { expect Verb.new(clause) fails :not_a_base_form(_) }
+    }
+  }
+}
+
+// No two of these forms are alike, and none is what the list or the rules would give.
+test "given forms are shown in every phrase, and after recasting" {
+  base = each("DM", "have", "do", "lie", "Login")
+  contractions = each(Contractions.all)
+  verb = Verb.with_forms("{base} to Ann", "Xs", "X'd", "Xen", "Xing")
+
+  // The model's "give" has five different forms too.
+  renamed = [("gives", "Xs"), ("gave", "X'd"), ("given", "Xen"), ("giving", "Xing"), ("give", base)]
+  for (subject, name) in subjects {
+    for plain in all_features().filter(features => is_english(:give, name, features)) {
+      features = Features { ..plain, contractions }
+      var expected = if contractions == :off {
+        model(:give, " to Ann", name, features).1
+      } else {
+        contracted_model(:give, " to Ann", name, features).1
+      }
+
+      for (form, given) in renamed { expected = expected.replace(form, given) }
+      expect Phrase.new(verb, subject, features).clause() == expected
+
+      present = Phrase.new(verb, subject, Features { ..features, tense: :present })
+      expect present.recast(features.tense).clause() == expected
     }
   }
 }

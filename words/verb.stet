@@ -1,6 +1,7 @@
 // Reads the verb that a caller gives, such as "send" or "pick up".
 
 import unicode
+import unicode/forms as normal_forms
 import ../grammar/rules
 import ./forms { Forms }
 
@@ -52,7 +53,8 @@ const joined_verbs: List<(Text, Text)> = [
 
 fn verb_and_particle(word: Str) -> (Str, Str)? {
   claim if result is some((verb, particle)) {
-    (word == verb + particle or word == verb + "-" + particle) and not rules.is_negation(verb)
+    (word == verb + particle or word == verb + "-" + particle)
+      and verb is "back" | "check" | "log" | "set" | "sign"
   }
 
   for (verb, particle) in joined_verbs {
@@ -65,7 +67,7 @@ fn verb_and_particle(word: Str) -> (Str, Str)? {
 }
 
 // The words that a caller wrote, without the "to" of an infinitive.
-spec fn given_words(text: Str) -> [Str] {
+pub spec fn given_words(text: Str) -> [Str] {
   words = unicode.words(text)
   if words.size > 1 and words[0].lower_ascii() == "to" { words[1..] } else { words }
 }
@@ -130,9 +132,7 @@ pub fn Verb.new(text: Str) -> Verb fails VerbError {
     }
   }
 
-  var words = unicode.words(text)
-  if words.size > 1 and words[0].equals_no_case_ascii("to") { _ = words.remove(0) }
-
+  words = words_without_to(text)
   first = words.first() else fail VerbError.blank
   base = unicode.lower(checked_word(first))
   if is_never_a_base(base) { fail VerbError.not_a_base_form(base) }
@@ -178,7 +178,73 @@ pub fn Verb.with_past(text: Str, past: Str, past_participle: Str) -> Verb fails 
   verb
 }
 
+// Makes a verb with all five forms of your own, which are written just as you give them, as in
+// `Verb.with_forms("DM Ann", "DMs", "DM'd", "DM'd", "DMing")`. The verb's first word keeps its
+// capitals and is never split. Each other form is one word, with no particles.
+pub fn Verb.with_forms(
+  text: Str,
+  third_singular: Str,
+  past: Str,
+  past_participle: Str,
+  present_participle: Str,
+) -> Verb fails VerbError {
+  spec given = given_words(text)
+
+  claim if succeeds {
+    result.forms.base == given[0]
+      and result.forms.third_singular == third_singular
+      and result.forms.past == past
+      and result.forms.past_participle == past_participle
+      and result.forms.present_participle == present_participle
+      and result.particles == given[1..].join(" ")
+  }
+
+  // "Be" has its own table, so a phrase would ignore these forms.
+  claim if succeeds { not result.is_be() }
+
+  // It refuses what `Verb.with_past` does.
+  claim if Verb.new(text) returns usual {
+    succeeds
+      == (usual.forms.base != "be"
+        and is_word(third_singular)
+        and is_word(past)
+        and is_word(past_participle)
+        and is_word(present_participle))
+  } else {
+    fails
+  }
+
+  if Verb.new(text).is_be() { fail VerbError.be_has_fixed_forms }
+  _ = checked_word(third_singular)
+  _ = checked_word(past)
+  _ = checked_word(past_participle)
+  _ = checked_word(present_participle)
+
+  words = words_without_to(text)
+  proof be_is_its_own_base(words[0])
+  Verb {
+    forms: Forms { base: words[0], third_singular, past, past_participle, present_participle },
+    particles: words[1..].join(" "),
+  }
+}
+
+// `Verb.new` checks a word's base for "be", and this carries that over to the word as it's written.
+proof fn be_is_its_own_base(word: Str) {
+  claim if word == "be" { unicode.lower(unicode.nfc(word)) == "be" }
+
+  normal_forms.lower_ascii_is_lower_nfc(['b', 'e'])
+  normal_forms.is_lower_nfc_matches_spec(['b', 'e'])
+}
+
 pub fn Verb.is_be(self) -> Bool { @forms.base == "be" }
+
+fn words_without_to(text: Str) -> List<Str> {
+  claim result == given_words(text)
+
+  var words = unicode.words(text)
+  if words.size > 1 and words[0].equals_no_case_ascii("to") { _ = words.remove(0) }
+  words
+}
 
 // Taking these as verbs would give "ised", "did not not stop" and "don'ts stop".
 fn is_never_a_base(word: Str) -> Bool {

@@ -71,3 +71,40 @@ test "any text is either refused or has a base form" (text: Text) {
   verb = Verb.new(text) catch _ { return }
   expect not verb.forms.base.is_blank()
 }
+
+expect Verb.with_forms("BE", "bes", "beed", "beed", "being") fails :be_has_fixed_forms
+
+expect Verb.with_forms("Must", "musts", "musted", "musted", "musting") fails :not_a_base_form(
+  "must"
+)
+
+expect Verb.with_forms("pick up", "", "picked", "picked", "picking") fails :not_a_word("")
+expect Verb.with_forms("pick up", "picks", "picked", "picked", "picking up") fails :not_a_word(_)
+
+fn refusal_of(make: fn() -> Verb fails VerbError) -> VerbError? {
+  _ = make() catch e { return e }
+  none
+}
+
+test "with_forms refuses what with_past does, and for the same reason" (drawn: Text) {
+  text = each(drawn, "", "to Be late", "WAS", "Do NOT go", "DON'T", "Never", "go!", "to", "Log-In")
+  form = each(drawn, "ok", " ", "ok ", "ok!")
+  at = each(0..4)
+  given = List.filled_by(4, place => if place == at { copy form } else { "ok" })
+  expect refusal_of(() => Verb.with_forms(text, given[0], given[1], given[2], given[3]))
+    == refusal_of(() => Verb.with_past(text, form, "ok"))
+}
+
+test "with_forms keeps each byte of a form, and reads the other words as usual" {
+  base = each("Saute\u{301}", "Log-In", "lie", "TO")
+  verb =
+    Verb.with_forms(" To {base}\tto  Ann ", "E\u{301}s", "E\u{301}d", "E\u{301}n", "E\u{301}ing")
+  expect verb.particles == "to Ann"
+  expect verb.forms == Forms {
+    base,
+    third_singular: "E\u{301}s",
+    past: "E\u{301}d",
+    past_participle: "E\u{301}n",
+    present_participle: "E\u{301}ing",
+  }
+}
