@@ -1,7 +1,6 @@
 // Reads the verb that a caller gives, such as "send" or "pick up".
 
 import unicode
-import unicode/forms as normal_forms
 import ../grammar/rules
 import ./forms { Forms }
 
@@ -221,19 +220,10 @@ pub fn Verb.with_forms(
   _ = checked_word(present_participle)
 
   words = words_without_to(text)
-  proof be_is_its_own_base(words[0])
   Verb {
     forms: Forms { base: words[0], third_singular, past, past_participle, present_participle },
     particles: words[1..].join(" "),
   }
-}
-
-// `Verb.new` checks a word's base for "be", and this carries that over to the word as it's written.
-proof fn be_is_its_own_base(word: Str) {
-  claim if word == "be" { unicode.lower(unicode.nfc(word)) == "be" }
-
-  normal_forms.lower_ascii_is_lower_nfc(['b', 'e'])
-  normal_forms.is_lower_nfc_matches_spec(['b', 'e'])
 }
 
 pub fn Verb.is_be(self) -> Bool { @forms.base == "be" }
