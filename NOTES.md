@@ -1,21 +1,27 @@
 # Notes
 
 ## Open questions
-1. **Does "letter for letter" mean byte for byte in `Verb.with_past`?** It joins a combining accent
-   to its letter (NFC), so an "e" and U+0301 are shown as "é". That reads the same, and other
-   requests have to keep their phrases, so it stays. `Verb.with_forms` keeps every byte.
+1. **Should a plural "you" give "yourselves"?** The ticket says that "you" and "you" give
+   "yourself", and that a pronoun given as text counts as that pronoun. So `:plural("you")` gives
+   "yourself" too, and a caller who wants "yourselves" gives that as the target.
 
 ## Rules that must always hold
-1. Only the first verb of a phrase changes with the subject.
+1. In either voice, only the first verb agrees, and only with the subject.
 2. A negative phrase has one "not", and it follows the first verb. Only a question's subject may
    come between them.
 3. A helping "do" appears exactly when a question or a negative has no other helper or form of
    "be", or in a negative command, as in "do not be late". That's the one departure from SPEC.md.
 4. Unless I give my own, a listed form always beats the spelling rules.
-5. My verb is the last in the chain, and its particles stay right behind it, in their order.
+5. My verb is the last in the chain, and its particles stay behind it, in their order. Only the
+   object may stand between them.
 6. Recasting a phrase changes its tense and nothing else, and recasting it back restores it.
 7. I'm told when English has no such phrase, and every other request gets its phrase.
-8. A form that I give is the form that the phrase shows, letter for letter.
+8. A form that I give is the form that the phrase shows, letter for letter. An accent that's
+   joined to its letter is still the same letter.
+9. Turning a phrase never changes who did what to whom, or any other feature, and turning it back
+   restores it.
+10. The clause shows my doer and my target once each, except for a command's "you", and never shows
+    the mark.
 
 ## Other rules
 - The verb's first word is put in lower case, except by `Verb.with_forms`, and a "to" before it is
@@ -38,3 +44,9 @@
 - Only a pronoun joins its verb, only in `clause()`, and never as the last word: "she is".
 - Contractions use the ASCII apostrophe.
 - Recasting starts from a `Phrase`, since text alone is ambiguous: "put" is present or past.
+- A mark is a whole word, so "_," and "__" are ordinary words. So is a "_" in a doer or a target.
+- A reflexive that I give as the target isn't checked against the doer: "Ann hurt themselves". It
+  has no passive even when there's no doer.
+- "I" and "we" are different parties, as in "I signed us up".
+- A request with several faults is refused for one in its doer, target or marks before any other
+  grammar error.
