@@ -100,7 +100,8 @@ pub Phrase is Shown {
     spec spelled = chain.spell(@verb, subjects.agreement(@subject), @features)
 
     claim result
-      == rules.in_order(spelled, @verb, @subject, @features, shows_subject: false).join(" ")
+      == rules.in_order(spelled, @verb, @verb.particles, @subject, @features, shows_subject: false)
+        .join(" ")
 
     @words(shows_subject: false).join(" ")
   }
@@ -111,7 +112,9 @@ pub fn Phrase.clause(self) -> Text {
   spec spelled = chain.spell(@verb, subjects.agreement(@subject), @features)
   spec is_command = @features.mood == :imperative
 
-  claim result == rules.in_order(spelled, @verb, @subject, @features, not is_command).join(" ")
+  claim result
+    == rules.in_order(spelled, @verb, @verb.particles, @subject, @features, not is_command)
+      .join(" ")
 
   @words(shows_subject: @features.mood != :imperative).join(" ")
 }
@@ -129,7 +132,8 @@ pub fn Phrase.recast(self, tense: Tense) -> Phrase fails GrammarError {
 fn Phrase.words(self, shows_subject: Bool) -> List<Text> {
   spec spelled = chain.spell(@verb, subjects.agreement(@subject), @features)
 
-  claim result == rules.in_order(spelled, @verb, @subject, @features, shows_subject)
+  claim result
+    == rules.in_order(spelled, @verb, @verb.particles, @subject, @features, shows_subject)
 
-  wording.words(@verb, @subject, @features, shows_subject)
+  wording.words(@verb, @verb.particles, @subject, @features, shows_subject)
 }

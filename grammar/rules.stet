@@ -79,17 +79,18 @@ pub spec fn uses_do_rightly(helping: [Text], forms: Forms, features: Features) -
   has_do == needs_do and every at in 1..helping.size { not is_do(helping[at]) }
 }
 
-// All of a phrase's words, given its verbs. Nothing comes between the later verbs, or between the
-// last of them and the particles.
+// All of a phrase's words, given its verbs and the tail that follows them. Nothing comes between
+// the later verbs, or between the last of them and the tail.
 pub spec fn in_order(
   verbs: [Text],
   verb: Verb,
+  tail: [u8],
   subject: Subject,
   features: Features,
   shows_subject: Bool,
 ) -> [[u8]] {
   first = verbs.first() else return []
-  later = verbs[1..] + if verb.particles == "" { [] } else { [verb.particles] }
+  later = verbs[1..] + if tail == "" { [] } else { [tail] }
 
   // There's no "amn't", but a question can say "aren't I".
   takes_nt = features.is_negative

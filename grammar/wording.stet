@@ -6,12 +6,19 @@ import ./features { Features }
 import ./rules
 import ./subject as subjects { Subject }
 
-// A question always has its subject, and a statement has it if `shows_subject` is true.
-pub fn words(verb: Verb, subject: Subject, features: Features, shows_subject: Bool) -> List<Text> {
+// The tail is all that follows the main verb. A question always has its subject, and a statement
+// has it if `shows_subject` is true.
+pub fn words(
+  verb: Verb,
+  tail: Str,
+  subject: Subject,
+  features: Features,
+  shows_subject: Bool,
+) -> List<Text> {
   spec spelled = chain.spell(verb, subjects.agreement(subject), features)
-  spec ending = spelled[1..] + if verb.particles.is_empty() { [] } else { [verb.particles] }
+  spec ending = spelled[1..] + if tail.is_empty() { [] } else { [tail] }
 
-  // Nothing comes between the later verbs, or between the last of them and the particles.
+  // Nothing comes between the later verbs, or between the last of them and the tail.
   claim result.size > ending.size and result[result.size - ending.size..] == ending
 
   // Before those come just the first verb, the subject and any "not", which follows that verb.
@@ -29,13 +36,13 @@ pub fn words(verb: Verb, subject: Subject, features: Features, shows_subject: Bo
   }
 
   // With contractions too, every word is the one that the rules give.
-  claim result == rules.in_order(spelled, verb, subject, features, shows_subject)
+  claim result == rules.in_order(spelled, verb, tail, subject, features, shows_subject)
 
   // No contraction loses a "not", doubles one or makes one up. The caller's words may have their
   // own.
   spec says_no_not = not rules.is_negation(subject.words())
     and not rules.is_negation(spelled[spelled.size - 1])
-    and not rules.is_negation(verb.particles)
+    and not rules.is_negation(tail)
 
   claim if says_no_not {
     result.count(rules.is_negation) == if features.is_negative { 1 } else { 0 }
@@ -55,7 +62,7 @@ pub fn words(verb: Verb, subject: Subject, features: Features, shows_subject: Bo
   } else if not shows_subject {
     [first]
   } else if subject.is_pronoun()
-      and may_join_subject(verb, verbs, features)
+      and may_join_subject(verb, tail, verbs, features)
       and short_form(first) is some(short) {
     prove negated is none and not rules.is_negation(subject.words() + short)
     ["{subject.words()}{short}"]
@@ -74,7 +81,7 @@ pub fn words(verb: Verb, subject: Subject, features: Features, shows_subject: Bo
     phrase.count(rules.is_negation) == if features.is_negative { 1 } else { 0 }
   }
 
-  if not verb.particles.is_empty() { phrase.push(verb.particles) }
+  if not tail.is_empty() { phrase.push(tail) }
   phrase
 }
 
@@ -106,10 +113,10 @@ table negative_form(verb: Str, is_question: Bool) -> Str? {
 // Only a helper or "be" is shortened, or "she has a dog" would become "she's a dog". It also needs
 // a word after it, since nobody says "here she's", and it can't be the subjunctive of "she have
 // gone".
-fn may_join_subject(verb: Verb, verbs: [Text], features: Features) -> Bool {
+fn may_join_subject(verb: Verb, tail: Str, verbs: [Text], features: Features) -> Bool {
   if features.contractions != :everywhere { return false }
   if features.mood == :subjunctive and features.tense == :present { return false }
-  verbs.size > 1 or (verb.is_be() and (features.is_negative or not verb.particles.is_empty()))
+  verbs.size > 1 or (verb.is_be() and (features.is_negative or not tail.is_empty()))
 }
 
 table short_form(verb: Str) -> Str? {
