@@ -7,8 +7,10 @@ must only panic explicitly
 
 import ./grammar/chain
 import ./grammar/features as grammar
+import ./grammar/parties as party
 import ./grammar/rules
 import ./grammar/subject as subjects
+import ./grammar/tail
 import ./grammar/wording
 import ./words/forms
 import ./words/verb as verbs
@@ -20,6 +22,7 @@ pub type Voice = grammar.Voice
 pub type Mood = grammar.Mood
 pub type Contractions = grammar.Contractions
 pub type Subject = subjects.Subject
+pub type Parties = party.Parties
 pub type Verb = verbs.Verb
 pub type Forms = forms.Forms
 pub type VerbError = verbs.VerbError
@@ -32,17 +35,21 @@ pub table GrammarError | message: Str {
   imperative_question  | "a question can't be imperative"
   imperative_tense     | "an imperative has to be in the present tense"
   imperative_subject   | "an imperative's subject has to be \"you\""
+  blank_doer           | "the doer is blank"
+  blank_target         | "the target is blank"
+  active_without_doer  | "an active phrase needs a doer"
 }
 
 pub GrammarError is Shown {
   fn text(self) -> Text { @message }
 }
 
-// A phrase, along with what it was built from.
+// A phrase, along with what it was built from. It only has parties if it was built with a target.
 pub type Phrase {
   pub readonly verb: Verb,
   pub readonly subject: Subject,
   pub readonly features: Features,
+  pub readonly parties: Parties?,
 }
   claim refusal(@verb, @subject, @features) is none
 
@@ -77,7 +84,38 @@ pub fn Phrase.new(
   }
 
   if refusal(verb, subject, features) is some(reason) { fail reason }
-  Phrase { verb, subject, features }
+  Phrase { verb, subject, features, parties: none }
+}
+
+// Builds the phrase that says who did what to whom, as in "Ann picked me up" or "I was picked up by
+// Ann". The voice decides which of them is the subject. A passive may have `none` as its doer.
+pub fn build_with_target(
+  verb: Str,
+  doer: Subject?,
+  target: Subject,
+  features: Features = Features {},
+) -> Phrase fails GrammarError | VerbError {
+  Phrase.with_target(Verb.new(verb), doer, target, features)
+}
+
+// Like `build_with_target`, for a Verb, such as one that has forms of your own.
+pub fn Phrase.with_target(
+  take verb: Verb,
+  take doer: Subject?,
+  take target: Subject,
+  features: Features = Features {},
+) -> Phrase fails GrammarError {
+  parties = Parties { doer, target }
+  if parties_refusal(parties) is some(reason) { fail reason }
+  subject = parties.subject(features.voice) else fail GrammarError.active_without_doer
+  if refusal(verb, subject, features) is some(reason) { fail reason }
+  Phrase { verb, subject, features, parties }
+}
+
+fn parties_refusal(parties: Parties) -> GrammarError? {
+  if parties.doer is some(doer) and doer.words().is_empty() { return :blank_doer }
+  if parties.target.words().is_empty() { return :blank_target }
+  none
 }
 
 fn refusal(verb: Verb, subject: Subject, features: Features) -> GrammarError? {
@@ -100,7 +138,7 @@ pub Phrase is Shown {
     spec spelled = chain.spell(@verb, subjects.agreement(@subject), @features)
 
     claim result
-      == rules.in_order(spelled, @verb, @verb.particles, @subject, @features, shows_subject: false)
+      == rules.in_order(spelled, @verb, @tail(), @subject, @features, shows_subject: false)
         .join(" ")
 
     @words(shows_subject: false).join(" ")
@@ -113,8 +151,7 @@ pub fn Phrase.clause(self) -> Text {
   spec is_command = @features.mood == :imperative
 
   claim result
-    == rules.in_order(spelled, @verb, @verb.particles, @subject, @features, not is_command)
-      .join(" ")
+    == rules.in_order(spelled, @verb, @tail(), @subject, @features, not is_command).join(" ")
 
   @words(shows_subject: @features.mood != :imperative).join(" ")
 }
@@ -123,17 +160,27 @@ pub fn Phrase.clause(self) -> Text {
 // fails for a command, which has no past or future.
 pub fn Phrase.recast(self, tense: Tense) -> Phrase fails GrammarError {
   claim fails == (@features.mood == :imperative and tense != :present)
-  claim if succeeds { result.verb == @verb and result.subject == @subject }
+  claim if succeeds {
+    result.verb == @verb and result.subject == @subject and result.parties == @parties
+  }
+
   claim if succeeds { result.features == Features { ..@features, tense } }
 
-  Phrase.new(@verb, @subject, Features { ..@features, tense })
+  features = Features { ..@features, tense }
+  if refusal(@verb, @subject, features) is some(reason) { fail reason }
+  Phrase { ..self, features }
 }
 
 fn Phrase.words(self, shows_subject: Bool) -> List<Text> {
   spec spelled = chain.spell(@verb, subjects.agreement(@subject), @features)
 
-  claim result
-    == rules.in_order(spelled, @verb, @verb.particles, @subject, @features, shows_subject)
+  claim result == rules.in_order(spelled, @verb, @tail(), @subject, @features, shows_subject)
 
-  wording.words(@verb, @verb.particles, @subject, @features, shows_subject)
+  wording.words(@verb, @tail(), @subject, @features, shows_subject)
+}
+
+// All that follows the main verb.
+fn Phrase.tail(self) -> Text {
+  parties = @parties else return @verb.particles
+  tail.words(@verb, parties, @features.voice).join(" ")
 }

@@ -1,0 +1,100 @@
+// Examples of phrases that say who did what to whom.
+
+import verbphrase { Features, GrammarError, Phrase, Subject, Verb, VerbError, build_with_target }
+
+const ann: Subject = :singular("Ann")
+const past = Features { tense: :past }
+const passive = Features { voice: :passive }
+const past_passive = Features { tense: :past, voice: :passive }
+const command = Features { mood: :imperative }
+
+fn clause(verb: Str, doer: Subject?, target: Subject, features: Features = Features {}) -> Text {
+  build_with_target(verb, doer, target, features).clause()
+}
+
+test "the doer is the subject of an active, and the target is that of a passive" {
+  boxes = Subject.plural("the boxes")
+  expect clause("pick up", ann, boxes, past) == "Ann picked up the boxes"
+  expect clause("pick up", ann, boxes, past_passive) == "the boxes were picked up by Ann"
+  expect clause("lie to", ann, :he, past_passive) == "he was lied to by Ann"
+  expect clause("delete", none, :plural("two photos"), past_passive) == "two photos were deleted"
+}
+
+test "a phrase without its subject still has its object or its \"by\"" {
+  expect build_with_target("tag", ann, :i, past).text() == "tagged me"
+  expect build_with_target("tag", ann, :i, past_passive).text() == "was tagged by Ann"
+}
+
+test "a pronoun has its object form as an object and after \"by\"" {
+  (pronoun, written, object) = each(
+    (Subject.i, "I", "me"),
+    (Subject.you, "you", "you"),
+    (Subject.he, "he", "him"),
+    (Subject.she, "she", "her"),
+    (Subject.it, "it", "it"),
+    (Subject.we, "we", "us"),
+    (Subject.they, "they", "them"),
+  )
+  party = each(
+    pronoun,
+    Subject.singular(written),
+    Subject.plural(" {written.upper_ascii()}\u{a0}"),
+    Subject.singular(object),
+    Subject.plural(" {object}\n"),
+  )
+  expect clause("tag", ann, party) == "Ann tags {object}"
+  expect clause("tag", party, ann, passive) == "Ann is tagged by {object}"
+}
+
+test "an object pronoun becomes a subject that agrees and contracts" {
+  (text, start) =
+    each(("me", "I'm"), ("him", "he's"), ("her", "she's"), ("us", "we're"), ("them", "they're"))
+  party = each(Subject.singular(text), Subject.plural(" {text} "))
+  features = Features { aspect: :progressive, contractions: :everywhere }
+  expect clause("tag", party, ann, features) == "{start} tagging Ann"
+  expect clause("tag", ann, party, Features { ..features, voice: :passive })
+    == "{start} being tagged by Ann"
+}
+
+test "an object pronoun with a capital is a name, and other text only loses the space around it" {
+  name = each("Me", "HIM", "Her", "US", "Them", "me  and You")
+  party = Subject.singular("\t{name} ")
+  expect clause("tag", party, party) == "{name} tags {name}"
+  expect clause("tag", party, party, passive) == "{name} is tagged by {name}"
+}
+
+// With no target, "me" is a name like any other.
+expect verbphrase.build("go", :singular("me")).clause() == "me goes"
+
+test "an object lets a pronoun join \"be\", since that's no longer the last word" {
+  expect clause("be", :it, :i, Features { contractions: :everywhere }) == "it's me"
+}
+
+test "a command goes by the subject of its voice" {
+  expect clause("tag", :singular("You"), ann, command) == "tag Ann"
+  expect clause("guide", ann, :you, Features { ..command, voice: :passive }) == "be guided by Ann"
+  expect clause("tag", ann, :you, command) fails GrammarError.imperative_subject
+}
+
+test "recasting keeps the doer and the target" {
+  phrase = build_with_target("tag", ann, :we, past_passive)
+  expect phrase.recast(:future).clause() == "we will be tagged by Ann"
+  expect phrase.recast(:future).recast(:past) == phrase
+}
+
+test "a blank party is refused in either voice, and so is an active with no doer" {
+  blank = each(Subject.singular(" "), Subject.plural(""), Subject.singular("\u{a0}\n"))
+  features = each(past, past_passive)
+  expect clause("tag", ann, blank, features) fails GrammarError.blank_target
+  expect clause("tag", blank, ann, features) fails GrammarError.blank_doer
+  expect clause("tag", none, ann) fails GrammarError.active_without_doer
+}
+
+expect clause("be proud of", :she, :he, passive) fails GrammarError.passive_of_be
+expect clause("must", :she, :he) fails VerbError.not_a_base_form("must")
+
+test "a refusal says what's wrong" {
+  expect "{GrammarError.blank_doer}" == "the doer is blank"
+  expect "{GrammarError.blank_target}" == "the target is blank"
+  expect "{GrammarError.active_without_doer}" == "an active phrase needs a doer"
+}
