@@ -38,6 +38,8 @@ pub table GrammarError | message: Str {
   blank_doer           | "the doer is blank"
   blank_target         | "the target is blank"
   active_without_doer  | "an active phrase needs a doer"
+  reflexive_doer       | "the doer can't be reflexive"
+  reflexive_passive    | "a phrase with a reflexive object has no passive"
 }
 
 pub GrammarError is Shown {
@@ -106,15 +108,17 @@ pub fn Phrase.with_target(
   features: Features = Features {},
 ) -> Phrase fails GrammarError {
   parties = Parties { doer, target }
-  if parties_refusal(parties) is some(reason) { fail reason }
+  if parties_refusal(parties, features.voice) is some(reason) { fail reason }
   subject = parties.subject(features.voice) else fail GrammarError.active_without_doer
   if refusal(verb, subject, features) is some(reason) { fail reason }
   Phrase { verb, subject, features, parties }
 }
 
-fn parties_refusal(parties: Parties) -> GrammarError? {
+fn parties_refusal(parties: Parties, voice: Voice) -> GrammarError? {
   if parties.doer is some(doer) and doer.words().is_empty() { return :blank_doer }
   if parties.target.words().is_empty() { return :blank_target }
+  if parties.doer is some(doer) and party.is_reflexive(doer) { return :reflexive_doer }
+  if voice == :passive and parties.has_reflexive_object() { return :reflexive_passive }
   none
 }
 

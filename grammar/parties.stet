@@ -16,6 +16,10 @@ table Pronoun | object: Str {
   they        | "them"
 }
 
+const reflexives = [
+  "myself", "yourself", "yourselves", "himself", "herself", "itself", "ourselves", "themselves",
+]
+
 // There's none for an active with no doer.
 pub fn Parties.subject(self, voice: Voice) -> Subject? {
   match voice {
@@ -25,7 +29,26 @@ pub fn Parties.subject(self, voice: Voice) -> Subject? {
 }
 
 // The target as it's written in the active.
-pub fn Parties.object(self) -> Str { as_object(@target) }
+pub fn Parties.object(self) -> Str { @same_person() else as_object(@target) }
+
+pub fn Parties.has_reflexive_object(self) -> Bool {
+  @same_person() is not none or is_reflexive(@target)
+}
+
+// The reflexive for a doer who is also the target. Two third persons are taken for different
+// people.
+fn Parties.same_person(self) -> Str? {
+  match (try pronoun_of(try @doer), try pronoun_of(@target)) {
+    (:i, :i) => "myself"
+    (:you, :you) => "yourself"
+    (:we, :we) => "ourselves"
+    else => none
+  }
+}
+
+pub fn is_reflexive(party: Subject) -> Bool {
+  reflexives.any(word => party.words().equals_no_case_ascii(word))
+}
 
 // A party as it's written as an object, or after "by".
 pub fn as_object(party: Subject) -> Str {

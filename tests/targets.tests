@@ -97,4 +97,47 @@ test "a refusal says what's wrong" {
   expect "{GrammarError.blank_doer}" == "the doer is blank"
   expect "{GrammarError.blank_target}" == "the target is blank"
   expect "{GrammarError.active_without_doer}" == "an active phrase needs a doer"
+  expect "{GrammarError.reflexive_doer}" == "the doer can't be reflexive"
+  expect "{GrammarError.reflexive_passive}" == "a phrase with a reflexive object has no passive"
 }
+
+test "I, you and we are reflexive with themselves, however each is given" {
+  (pronoun, texts, object) = each(
+    (Subject.i, ["i", " me"], "myself"),
+    (Subject.you, ["You", "you "], "yourself"),
+    (Subject.we, ["WE", "us"], "ourselves"),
+  )
+  doer = each(pronoun, Subject.singular(texts[0]), Subject.plural(texts[1]))
+  target = each(pronoun, Subject.plural(texts[0]), Subject.singular(texts[1]))
+  expect build_with_target("blame", doer, target).text() == "blame {object}"
+  expect clause("blame", doer, target, passive) fails GrammarError.reflexive_passive
+}
+
+test "any other two parties are different people" {
+  expect clause("blame", :she, :she) == "she blames her"
+  expect clause("blame", :they, :they, passive) == "they are blamed by them"
+  expect clause("blame", ann, ann) == "Ann blames Ann"
+  expect clause("blame", :i, :we) == "I blame us"
+  expect clause("blame", :we, :singular("US")) == "we blame US"
+}
+
+test "a reflexive is written as it's given, and can only be an object" {
+  word = each(
+    "myself",
+    "Yourself",
+    "yourselves",
+    "HIMSELF",
+    "herself",
+    "itSelf",
+    "ourselves",
+    "themselves",
+  )
+  reflexive = each(Subject.singular(word), Subject.plural(" {word} "))
+  expect clause("blame", :you, reflexive) == "you blame {word}"
+  expect clause("blame", ann, reflexive, passive) fails GrammarError.reflexive_passive
+  expect clause("blame", none, reflexive, passive) fails GrammarError.reflexive_passive
+  expect clause("blame", reflexive, ann, each(past, passive)) fails GrammarError.reflexive_doer
+}
+
+expect clause("blame", :singular("Ann herself"), :singular("self"), passive)
+  == "self is blamed by Ann herself"
