@@ -40,6 +40,7 @@ pub table GrammarError | message: Str {
   active_without_doer  | "an active phrase needs a doer"
   reflexive_doer       | "the doer can't be reflexive"
   reflexive_passive    | "a phrase with a reflexive object has no passive"
+  several_marks        | "the verb has more than one \"_\""
 }
 
 pub GrammarError is Shown {
@@ -91,6 +92,7 @@ pub fn Phrase.new(
 
 // Builds the phrase that says who did what to whom, as in "Ann picked me up" or "I was picked up by
 // Ann". The voice decides which of them is the subject. A passive may have `none` as its doer.
+// A word "_" marks the object's place, as in "add _ to the team".
 pub fn build_with_target(
   verb: Str,
   doer: Subject?,
@@ -108,15 +110,16 @@ pub fn Phrase.with_target(
   features: Features = Features {},
 ) -> Phrase fails GrammarError {
   parties = Parties { doer, target }
-  if parties_refusal(parties, features.voice) is some(reason) { fail reason }
+  if parties_refusal(verb, parties, features.voice) is some(reason) { fail reason }
   subject = parties.subject(features.voice) else fail GrammarError.active_without_doer
   if refusal(verb, subject, features) is some(reason) { fail reason }
   Phrase { verb, subject, features, parties }
 }
 
-fn parties_refusal(parties: Parties, voice: Voice) -> GrammarError? {
+fn parties_refusal(verb: Verb, parties: Parties, voice: Voice) -> GrammarError? {
   if parties.doer is some(doer) and doer.words().is_empty() { return :blank_doer }
   if parties.target.words().is_empty() { return :blank_target }
+  if tail.count_marks(verb) > 1 { return :several_marks }
   if parties.doer is some(doer) and party.is_reflexive(doer) { return :reflexive_doer }
   if voice == :passive and parties.has_reflexive_object() { return :reflexive_passive }
   none

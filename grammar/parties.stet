@@ -31,6 +31,11 @@ pub fn Parties.subject(self, voice: Voice) -> Subject? {
 // The target as it's written in the active.
 pub fn Parties.object(self) -> Str { @same_person() else as_object(@target) }
 
+// A reflexive counts as a pronoun here.
+pub fn Parties.has_pronoun_object(self) -> Bool {
+  pronoun_of(@target) is not none or is_reflexive(@target)
+}
+
 pub fn Parties.has_reflexive_object(self) -> Bool {
   @same_person() is not none or is_reflexive(@target)
 }

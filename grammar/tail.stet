@@ -5,15 +5,41 @@ import ../words/verb { Verb }
 import ./features { Voice }
 import ./parties { Parties }
 
+// A word of the verb that stands for its object, as in "add _ to the team".
+const mark = "_"
+
+pub fn count_marks(verb: Verb) -> Int { unicode.words(verb.particles).count(word => word == mark) }
+
 // Returns the verb's later words, along with the object or else any "by" and doer.
 pub fn words(verb: Verb, who: Parties, voice: Voice) -> List<Str> {
-  var tail = unicode.words(verb.particles)
+  later = unicode.words(verb.particles)
+  var tail = later.filter(word => word != mark)
   if voice == :active {
-    tail.push(who.object())
+    tail.insert(object_place(verb, later, who), who.object())
   } else if who.doer is some(doer) {
     tail.push("by")
     tail.push(parties.as_object(doer))
   }
 
   tail
+}
+
+// How many of the verb's later words come before the object.
+fn object_place(verb: Verb, later: [Str], who: Parties) -> Int {
+  if later.find(mark) is some(at) { return at }
+  if who.has_pronoun_object()
+      and later is [only]
+      and follows_pronoun(verb.forms.base.lower_ascii(), only.lower_ascii()) {
+    return 0
+  }
+
+  later.size
+}
+
+// After other verbs, "in" and "on" may be prepositions, as in "comment on it".
+table follows_pronoun(base: Str, particle: Str) -> Bool {
+  _                 | "up" or "down" or "out" or "off" or "away" or "back" => true
+  "log"             | "in" or "on" => true
+  "sign" or "check" | "in"         => true
+  _                 | _            => false
 }

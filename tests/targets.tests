@@ -99,6 +99,7 @@ test "a refusal says what's wrong" {
   expect "{GrammarError.active_without_doer}" == "an active phrase needs a doer"
   expect "{GrammarError.reflexive_doer}" == "the doer can't be reflexive"
   expect "{GrammarError.reflexive_passive}" == "a phrase with a reflexive object has no passive"
+  expect "{GrammarError.several_marks}" == "the verb has more than one \"_\""
 }
 
 test "I, you and we are reflexive with themselves, however each is given" {
@@ -141,3 +142,75 @@ test "a reflexive is written as it's given, and can only be an object" {
 
 expect clause("blame", :singular("Ann herself"), :singular("self"), passive)
   == "self is blamed by Ann herself"
+
+test "the object replaces a mark, and a passive drops it" {
+  bo = Subject.singular("Bo")
+  expect clause("add\u{a0}_\tto the team", ann, bo) == "Ann adds Bo to the team"
+  expect clause("add _ to the team", ann, bo, passive) == "Bo is added to the team by Ann"
+  expect clause("take care of _ today", ann, :it) == "Ann takes care of it today"
+  expect clause("pick _ up", ann, bo) == "Ann picks Bo up"
+  expect clause("run up _", ann, :it) == "Ann runs up it"
+  expect clause("login _ again", ann, bo) == "Ann logs in Bo again"
+  expect clause("tag _", none, bo, passive) == "Bo is tagged"
+}
+
+test "only a whole word of the verb is a mark" {
+  blank = Subject.singular("_")
+  expect clause("give _ a_b __ _,", ann, :he) == "Ann gives him a_b __ _,"
+  expect clause("add _ to it", blank, blank) == "_ adds _ to it"
+  expect clause("add _ to it", blank, blank, passive) == "_ is added to it by _"
+}
+
+test "a verb with several marks is refused, unless the phrase has no target" {
+  later = each("_ to _", "_ _", "_ _ _")
+  expect clause("introduce {later}", ann, :he, each(past, passive)) fails GrammarError.several_marks
+  expect verbphrase.build("introduce {later}", :she).text() == "introduces {later}"
+}
+
+test "a pronoun or a reflexive comes before a lone particle, and a name comes after it" {
+  (verb, start, particle) = each(
+    ("pick up", "picked", "up"),
+    ("put Down", "put", "Down"),
+    ("throw OUT", "threw", "OUT"),
+    ("drop off", "dropped", "off"),
+    ("give away", "gave", "away"),
+    ("send back", "sent", "back"),
+    ("log in", "logged", "in"),
+    ("LOG On", "logged", "On"),
+    ("to sign IN", "signed", "IN"),
+    ("check in", "checked", "in"),
+    ("Login", "logged", "in"),
+    ("log-on", "logged", "on"),
+    ("signin", "signed", "in"),
+    ("CHECKIN", "checked", "in"),
+    ("setup", "set", "up"),
+  )
+  expect clause(verb, ann, each(Subject.he, :singular("HE"), :singular("him")), past)
+    == "Ann {start} him {particle}"
+  expect clause(verb, :i, :i, past) == "I {start} myself {particle}"
+  expect clause(verb, ann, :singular("Herself"), past) == "Ann {start} Herself {particle}"
+  expect clause(verb, ann, :singular("Him"), past) == "Ann {start} {particle} Him"
+}
+
+test "a pronoun comes after any other words" {
+  verb = each(
+    "comment on",
+    "believe in",
+    "sign on",
+    "check on",
+    "log over",
+    "relog in",
+    "put up with",
+    "log in to",
+    "pick right up",
+    "back out up",
+    "look upon",
+    "give up,",
+  )
+  expect clause(verb, :they, :it) == "they {verb} it"
+}
+
+test "the capitals of a verb with given forms don't move its object" {
+  log_in = Verb.with_forms("LOG in", "LOGS", "LOGGED", "LOGGED", "LOGGING")
+  expect Phrase.with_target(log_in, ann, :he).clause() == "Ann LOGS him in"
+}
