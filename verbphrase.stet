@@ -41,6 +41,7 @@ pub table GrammarError | message: Str {
   reflexive_doer       | "the doer can't be reflexive"
   reflexive_passive    | "a phrase with a reflexive object has no passive"
   several_marks        | "the verb has more than one \"_\""
+  no_target            | "a phrase with no target can't change its voice"
 }
 
 pub GrammarError is Shown {
@@ -176,6 +177,14 @@ pub fn Phrase.recast(self, tense: Tense) -> Phrase fails GrammarError {
   features = Features { ..@features, tense }
   if refusal(@verb, @subject, features) is some(reason) { fail reason }
   Phrase { ..self, features }
+}
+
+// Returns the same event in the voice that you ask for, so that "Ann picked me up" becomes "I was
+// picked up by Ann". Only a phrase with a target can change its voice.
+pub fn Phrase.turn(self, voice: Voice) -> Phrase fails GrammarError {
+  if voice == @features.voice { return self }
+  parties = @parties else fail GrammarError.no_target
+  Phrase.with_target(@verb, parties.doer, parties.target, Features { ..@features, voice })
 }
 
 fn Phrase.words(self, shows_subject: Bool) -> List<Text> {

@@ -100,6 +100,7 @@ test "a refusal says what's wrong" {
   expect "{GrammarError.reflexive_doer}" == "the doer can't be reflexive"
   expect "{GrammarError.reflexive_passive}" == "a phrase with a reflexive object has no passive"
   expect "{GrammarError.several_marks}" == "the verb has more than one \"_\""
+  expect "{GrammarError.no_target}" == "a phrase with no target can't change its voice"
 }
 
 test "I, you and we are reflexive with themselves, however each is given" {
