@@ -1,5 +1,5 @@
 // Tries every combination of features and subject against a plain model, which is written from
-// SPEC.md and NOTES.md and uses nothing of the package's but its types.
+// SPEC.md, NOTES.md and README.md, and uses nothing of the package's but its types.
 
 import verbphrase {
   Aspect, Contractions, Features, GrammarError, Mood, Phrase, Subject, Tense, Verb, Voice,
@@ -290,6 +290,58 @@ test "given forms are shown in every phrase, and after recasting" {
 
       present = Phrase.new(verb, subject, Features { ..features, tense: :present })
       expect present.recast(features.tense).clause() == expected
+    }
+  }
+}
+
+const objects = Map.of_pairs([
+  ("I", "me"),
+  ("you", "you"),
+  ("he", "him"),
+  ("she", "her"),
+  ("it", "it"),
+  ("we", "us"),
+  ("they", "them"),
+])
+
+const reflexives = Map.of_pairs([("I", "myself"), ("you", "yourself"), ("we", "ourselves")])
+
+// The text and the clause for "give up" with a doer and a target, if English has them.
+fn event_model(doer: Str, target: Str, features: Features) -> (Text, Text)? {
+  reflexive = if doer == target { reflexives.get(doer) } else { none }
+  (subject, tail) = if features.voice == :passive {
+    if reflexive is not none { return none }
+    (target, " up by {objects.get(doer) else doer}")
+  } else if (reflexive else objects.get(target)) is some(pronoun) {
+    (doer, " {pronoun} up")
+  } else {
+    (doer, " up {target}")
+  }
+
+  if not is_english(:give, subject, features) { return none }
+  if features.contractions == :off { return model(:give, tail, subject, features) }
+  contracted_model(:give, tail, subject, features)
+}
+
+fn shown(make: fn() -> Phrase fails GrammarError) -> (Text, Text)? {
+  phrase = make() catch _ { return none }
+  (phrase.text(), phrase.clause())
+}
+
+test "every event matches the model, whether it's built in its voice or turned into it" {
+  verb = Verb.new("give up")
+  (doer, doer_name) = each(subjects)
+  contractions = each(Contractions.off, Contractions.everywhere)
+  for (target, target_name) in subjects {
+    for plain in all_features() {
+      features = Features { ..plain, contractions }
+      expect shown(() => Phrase.with_target(verb, doer, target, features))
+        == event_model(doer_name, target_name, features)
+
+      phrase = Phrase.with_target(verb, doer, target, features) catch _ { continue }
+      voice: Voice = if features.voice == :active { :passive } else { :active }
+      expect shown(() => phrase.turn(voice))
+        == event_model(doer_name, target_name, Features { ..features, voice })
     }
   }
 }

@@ -215,3 +215,31 @@ test "the capitals of a verb with given forms don't move its object" {
   log_in = Verb.with_forms("LOG in", "LOGS", "LOGGED", "LOGGED", "LOGGING")
   expect Phrase.with_target(log_in, ann, :he).clause() == "Ann LOGS him in"
 }
+
+type Later = up | on | today | mark | not_quite_a_mark
+
+test "the clause has each party once, and all of the verb's words but the mark" (
+  later: List<Later>,
+  features: Features,
+) {
+  words = later.map(word => match word {
+    :mark => "_"
+    :not_quite_a_mark => "_x"
+    else => copy word.name
+  })
+
+  (target, names) = each((Subject.singular("Bo"), "Bo"), (Subject.they, "they them"))
+  statement = Features { ..features, mood: :indicative }
+  verb = "log {words.join(" ")}"
+  if later.count(word => word == :mark) > 1 {
+    expect clause(verb, ann, target, statement) fails GrammarError.several_marks
+    return
+  }
+
+  // An apostrophe parts a pronoun from its verb, as in "they've".
+  shown = clause(verb, ann, target, statement).replace("'", " ").split(' ').map(word => copy word)
+  expect shown.count(word => word == "Ann") == 1
+    and shown.count(word => names.words().has(word)) == 1
+  expect not shown.has("_") and not shown.has("")
+  expect shown.filter(word => words.has(word)) == words.filter(word => word != "_")
+}
