@@ -1,9 +1,10 @@
 // Rules that span several calls. This file is only here for its proofs.
 
 import ./grammar/chain
+import ./grammar/party_rules
 import ./grammar/rules
 import ./grammar/subject as subjects { Agreement }
-import ./verbphrase { Features, Forms, Phrase, Subject, Tense, Verb }
+import ./verbphrase { Features, Forms, Phrase, Subject, Tense, Verb, Voice }
 import ./words/forms
 import ./words/verb as verbs
 
@@ -25,10 +26,16 @@ pub proof fn only_be_has_other_helpers(a: Verb, b: Verb, agreement: Agreement, f
   claim first[..first.size - 1] == second[..second.size - 1]
 }
 
-// Says that a text ends with a whole word, and then any particles.
-spec fn ends_with_verb(text: [u8], word: [u8], particles: [u8]) -> Bool {
-  ending = if particles == "" { word } else { word + " " + particles }
+// Says that a text ends with a whole word, and then any tail.
+spec fn ends_with_verb(text: [u8], word: [u8], tail: [u8]) -> Bool {
+  ending = if tail == "" { word } else { word + " " + tail }
   text == ending or text.ends_with(" " + ending)
+}
+
+// A phrase's particles, along with any object or "by" and doer.
+spec fn tail_of(phrase: Phrase) -> [u8] {
+  parties = phrase.parties else return phrase.verb.particles
+  party_rules.tail(phrase.verb, parties, phrase.features.voice).join(" ")
 }
 
 // "Be" is left out because a subject or a "not" can follow it, as in "is she".
@@ -38,8 +45,8 @@ pub proof fn a_phrase_ends_with_its_verb(phrase: Phrase) {
   spec word =
     rules.main_verb(phrase.verb.forms, subjects.agreement(phrase.subject), phrase.features)
 
-  claim ends_with_verb(phrase.text(), word, phrase.verb.particles)
-  claim ends_with_verb(phrase.clause(), word, phrase.verb.particles)
+  claim ends_with_verb(phrase.text(), word, tail_of(phrase))
+  claim ends_with_verb(phrase.clause(), word, tail_of(phrase))
 }
 
 // A listed form beats the spelling rules, all the way to the text that a caller gets.
@@ -88,4 +95,53 @@ pub fn recast_and_back(phrase: Phrase, tense: Tense) -> Phrase {
   claim if phrase.features.mood != :imperative { succeeds and result == phrase }
 
   phrase.recast(tense).recast(phrase.features.tense)
+}
+
+pub fn turn_and_back(phrase: Phrase, voice: Voice) -> Phrase {
+  claim if phrase.turn(voice) returns _ { succeeds and result == phrase }
+
+  phrase.turn(voice).turn(phrase.features.voice)
+}
+
+proof fn a_statement_begins_with_its_subject(phrase: Phrase) {
+  require not phrase.features.is_question and phrase.features.mood != :imperative
+  require not party_rules.is_pronoun(phrase.subject)
+
+  claim phrase.clause().starts_with(phrase.subject.words() + " ")
+}
+
+proof fn ends_with_last_two(before: [Str], a: Str, b: Str) {
+  spec joined = (before + [a, b]).join(" ")
+  claim joined == a + " " + b or joined.ends_with(" " + a + " " + b)
+}
+
+proof fn a_passive_ends_with_its_doer(phrase: Phrase, doer: Subject) {
+  require phrase.parties is some(parties) and parties.doer == doer
+  require phrase.features.voice == :passive
+
+  claim phrase.clause().ends_with(" by " + party_rules.as_object(doer))
+
+  a_phrase_ends_with_its_verb(phrase)
+  if phrase.parties is some(parties) {
+    words = party_rules.tail(phrase.verb, parties, :passive)
+    prove words == words[..words.size - 2] + ["by", party_rules.as_object(doer)]
+    ends_with_last_two(words[..words.size - 2], "by", party_rules.as_object(doer))
+  }
+}
+
+// A reader tells who did what by where each name stands, so the two must never change places.
+pub proof fn names_keep_their_parts(phrase: Phrase, doer: Subject, target: Subject) {
+  require phrase.parties is some(parties) and parties.doer == doer and parties.target == target
+  require not party_rules.is_pronoun(doer) and not party_rules.is_pronoun(target)
+  require not phrase.features.is_question
+
+  claim if phrase.features.voice == :active {
+    phrase.clause().starts_with(doer.words() + " ")
+  } else {
+    phrase.clause().starts_with(target.words() + " ")
+      and phrase.clause().ends_with(" by " + doer.words())
+  }
+
+  a_statement_begins_with_its_subject(phrase)
+  if phrase.features.voice == :passive { a_passive_ends_with_its_doer(phrase, doer) }
 }

@@ -8,6 +8,7 @@ must only panic explicitly
 import ./grammar/chain
 import ./grammar/features as grammar
 import ./grammar/parties as party
+import ./grammar/party_rules
 import ./grammar/rules
 import ./grammar/subject as subjects
 import ./grammar/tail
@@ -56,6 +57,10 @@ pub type Phrase {
   pub readonly parties: Parties?,
 }
   claim refusal(@verb, @subject, @features) is none
+  claim if @parties is some(parties) {
+    not party_rules.has_no_phrase(@verb, parties, @features)
+      and party_rules.subject_of(parties, @features.voice) == @subject
+  }
 
 // Builds the phrase for a base verb, which may have particles after it, as "pick up" does.
 pub fn build(verb: Str, subject: Subject, features: Features = Features {}) -> Phrase
@@ -68,6 +73,7 @@ pub fn build(verb: Str, subject: Subject, features: Features = Features {}) -> P
         and result.verb == usual
         and result.subject == subject
         and result.features == features
+        and result.parties is none
     }
   } else {
     fails VerbError
@@ -84,7 +90,10 @@ pub fn Phrase.new(
 ) -> Phrase fails GrammarError {
   claim fails == rules.has_no_phrase(old verb, old subject, features)
   claim if succeeds {
-    result.verb == old verb and result.subject == old subject and result.features == features
+    result.verb == old verb
+      and result.subject == old subject
+      and result.features == features
+      and result.parties is none
   }
 
   if refusal(verb, subject, features) is some(reason) { fail reason }
@@ -100,6 +109,21 @@ pub fn build_with_target(
   target: Subject,
   features: Features = Features {},
 ) -> Phrase fails GrammarError | VerbError {
+  spec parties = Parties { doer, target }
+
+  claim if Verb.new(verb) returns usual {
+    if party_rules.has_no_phrase(usual, parties, features) {
+      fails GrammarError
+    } else {
+      succeeds
+        and result.verb == usual
+        and result.parties == parties
+        and result.features == features
+    }
+  } else {
+    fails VerbError
+  }
+
   Phrase.with_target(Verb.new(verb), doer, target, features)
 }
 
@@ -110,6 +134,13 @@ pub fn Phrase.with_target(
   take target: Subject,
   features: Features = Features {},
 ) -> Phrase fails GrammarError {
+  spec given = Parties { doer: old doer, target: old target }
+
+  claim fails == party_rules.has_no_phrase(old verb, given, features)
+  claim if succeeds {
+    result.verb == old verb and result.parties == given and result.features == features
+  }
+
   parties = Parties { doer, target }
   if parties_refusal(verb, parties, features.voice) is some(reason) { fail reason }
   subject = parties.subject(features.voice) else fail GrammarError.active_without_doer
@@ -182,6 +213,21 @@ pub fn Phrase.recast(self, tense: Tense) -> Phrase fails GrammarError {
 // Returns the same event in the voice that you ask for, so that "Ann picked me up" becomes "I was
 // picked up by Ann". Only a phrase with a target can change its voice.
 pub fn Phrase.turn(self, voice: Voice) -> Phrase fails GrammarError {
+  spec features = Features { ..@features, voice }
+
+  claim fails
+    == if @parties is some(given) {
+      party_rules.has_no_phrase(@verb, given, features)
+    } else {
+      voice != @features.voice
+    }
+
+  claim if succeeds {
+    result.verb == @verb and result.parties == @parties and result.features == features
+  }
+
+  claim if voice == @features.voice { succeeds and result == self }
+
   if voice == @features.voice { return self }
   parties = @parties else fail GrammarError.no_target
   Phrase.with_target(@verb, parties.doer, parties.target, Features { ..@features, voice })
@@ -197,6 +243,13 @@ fn Phrase.words(self, shows_subject: Bool) -> List<Text> {
 
 // All that follows the main verb.
 fn Phrase.tail(self) -> Text {
+  claim result
+    == if @parties is some(given) {
+      party_rules.tail(@verb, given, @features.voice).join(" ")
+    } else {
+      @verb.particles
+    }
+
   parties = @parties else return @verb.particles
   tail.words(@verb, parties, @features.voice).join(" ")
 }

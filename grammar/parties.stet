@@ -1,6 +1,7 @@
 // Who does something, and to whom, and how each is written in either voice.
 
 import ./features { Voice }
+import ./party_rules
 import ./subject { Subject }
 
 // Both are kept as the caller gave them, so that "You" has its capital whenever it's the subject.
@@ -22,6 +23,8 @@ const reflexives = [
 
 // There's none for an active with no doer.
 pub fn Parties.subject(self, voice: Voice) -> Subject? {
+  claim result == party_rules.subject_of(self, voice)
+
   match voice {
     :active => as_subject(try @doer)
     :passive => as_subject(@target)
@@ -29,14 +32,22 @@ pub fn Parties.subject(self, voice: Voice) -> Subject? {
 }
 
 // The target as it's written in the active.
-pub fn Parties.object(self) -> Str { @same_person() else as_object(@target) }
+pub fn Parties.object(self) -> Str {
+  claim result == party_rules.object_of(self)
+
+  @same_person() else as_object(@target)
+}
 
 // A reflexive counts as a pronoun here.
 pub fn Parties.has_pronoun_object(self) -> Bool {
+  claim result == (party_rules.is_pronoun(@target) or party_rules.is_reflexive(@target))
+
   pronoun_of(@target) is not none or is_reflexive(@target)
 }
 
 pub fn Parties.has_reflexive_object(self) -> Bool {
+  claim result == party_rules.has_reflexive_object(self)
+
   @same_person() is not none or is_reflexive(@target)
 }
 
@@ -52,11 +63,15 @@ fn Parties.same_person(self) -> Str? {
 }
 
 pub fn is_reflexive(party: Subject) -> Bool {
+  claim result == party_rules.is_reflexive(party)
+
   reflexives.any(word => party.words().equals_no_case_ascii(word))
 }
 
 // A party as it's written as an object, or after "by".
 pub fn as_object(party: Subject) -> Str {
+  claim result == party_rules.as_object(party)
+
   if pronoun_of(party) is some(pronoun) { pronoun.object } else { party.words() }
 }
 

@@ -4,6 +4,7 @@ import unicode
 import ../words/verb { Verb }
 import ./features { Voice }
 import ./parties { Parties }
+import ./party_rules
 
 // A word of the verb that stands for its object, as in "add _ to the team".
 const mark = "_"
@@ -12,10 +13,19 @@ pub fn count_marks(verb: Verb) -> Int { unicode.words(verb.particles).count(word
 
 // Returns the verb's later words, along with the object or else any "by" and doer.
 pub fn words(verb: Verb, who: Parties, voice: Voice) -> List<Str> {
-  later = unicode.words(verb.particles)
-  var tail = later.filter(word => word != mark)
+  claim result == party_rules.tail(verb, who, voice)
+
+  // Only a party that's called "_" can put that word in a phrase.
+  claim if count_marks(verb) <= 1 and result.has("_") {
+    who.target.words() == "_" or (who.doer is some(doer) and doer.words() == "_")
+  }
+
+  var tail = unicode.words(verb.particles)
+  marked = tail.find(mark)
+  if marked is some(at) { _ = tail.remove(at) }
+
   if voice == :active {
-    tail.insert(object_place(verb, later, who), who.object())
+    tail.insert(marked else usual_place(verb, tail, who), who.object())
   } else if who.doer is some(doer) {
     tail.push("by")
     tail.push(parties.as_object(doer))
@@ -24,9 +34,8 @@ pub fn words(verb: Verb, who: Parties, voice: Voice) -> List<Str> {
   tail
 }
 
-// How many of the verb's later words come before the object.
-fn object_place(verb: Verb, later: [Str], who: Parties) -> Int {
-  if later.find(mark) is some(at) { return at }
+// How many of the verb's later words come before the object, if it has no mark.
+fn usual_place(verb: Verb, later: [Str], who: Parties) -> Int {
   if who.has_pronoun_object()
       and later is [only]
       and follows_pronoun(verb.forms.base.lower_ascii(), only.lower_ascii()) {

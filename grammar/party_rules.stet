@@ -1,0 +1,107 @@
+// The rules for a doer and a target, for claims to use. Like rules.stet, they only share
+// `Subject.words` with the code that they judge, and mustn't be merged with it.
+
+import unicode
+import ../words/verb { Verb }
+import ./features { Features, Voice }
+import ./parties { Parties }
+import ./rules
+import ./subject { Subject }
+
+// Says that a party is the pronoun with these two forms. Only the first may have capitals.
+spec fn stands_for(party: Subject, subject: Str, object: Str) -> Bool {
+  party.words().lower_ascii() == subject or party.words() == object
+}
+
+pub spec fn is_pronoun(party: Subject) -> Bool {
+  party.words().lower_ascii() is "i" | "you" | "he" | "she" | "it" | "we" | "they"
+    or party.words() is "me" | "him" | "her" | "us" | "them"
+}
+
+pub spec fn is_reflexive(party: Subject) -> Bool {
+  word = party.words().lower_ascii()
+  word is "myself" | "yourself" | "himself" | "herself" | "itself"
+    or word is "ourselves" | "yourselves" | "themselves"
+}
+
+pub spec fn as_subject(party: Subject) -> Subject {
+  if party.words() == "me" { return :i }
+  if party.words() == "him" { return :he }
+  if party.words() == "her" { return :she }
+  if party.words() == "us" { return :we }
+  if party.words() == "them" { return :they }
+  party
+}
+
+pub spec fn as_object(party: Subject) -> Str {
+  if stands_for(party, "i", "me") { return "me" }
+  if stands_for(party, "you", "you") { return "you" }
+  if stands_for(party, "he", "him") { return "him" }
+  if stands_for(party, "she", "her") { return "her" }
+  if stands_for(party, "it", "it") { return "it" }
+  if stands_for(party, "we", "us") { return "us" }
+  if stands_for(party, "they", "them") { return "them" }
+  party.words()
+}
+
+pub spec fn subject_of(who: Parties, voice: Voice) -> Subject? {
+  if voice == :passive { return as_subject(who.target) }
+  if who.doer is some(doer) { as_subject(doer) } else { none }
+}
+
+spec fn are_both(who: Parties, subject: Str, object: Str) -> Bool {
+  who.doer is some(doer)
+    and stands_for(doer, subject, object)
+    and stands_for(who.target, subject, object)
+}
+
+pub spec fn object_of(who: Parties) -> Str {
+  if are_both(who, "i", "me") { return "myself" }
+  if are_both(who, "you", "you") { return "yourself" }
+  if are_both(who, "we", "us") { return "ourselves" }
+  as_object(who.target)
+}
+
+pub spec fn has_reflexive_object(who: Parties) -> Bool {
+  is_reflexive(who.target)
+    or are_both(who, "i", "me")
+    or are_both(who, "you", "you")
+    or are_both(who, "we", "us")
+}
+
+// The requests with a target that English has no phrase for.
+pub spec fn has_no_phrase(verb: Verb, who: Parties, features: Features) -> Bool {
+  subject = subject_of(who, features.voice) else return true
+
+  who.target.words() == ""
+    or (who.doer is some(doer) and (doer.words() == "" or is_reflexive(doer)))
+    or unicode.words(verb.particles).count(word => word == "_") > 1
+    or (features.voice == :passive and has_reflexive_object(who))
+    or rules.has_no_phrase(verb, subject, features)
+}
+
+spec fn is_split_by_pronoun(base: Str, later: [Str]) -> Bool {
+  if later.size != 1 { return false }
+  verb = base.lower_ascii()
+  particle = later[0].lower_ascii()
+
+  particle is "up" | "down" | "out" | "off" | "away" | "back"
+    or (particle == "in" and verb is "log" | "sign" | "check")
+    or (particle == "on" and verb == "log")
+}
+
+// The words after the main verb, when it has one mark at most.
+pub spec fn tail(verb: Verb, who: Parties, voice: Voice) -> [Str] {
+  later = unicode.words(verb.particles)
+  agent = if who.doer is some(doer) { ["by", as_object(doer)] } else { [] }
+  if later.find("_") is some(at) {
+    if voice == :passive { return later[..at] + later[at + 1..] + agent }
+    return later[..at] + [object_of(who)] + later[at + 1..]
+  }
+
+  if voice == :passive { return later + agent }
+
+  is_light = is_pronoun(who.target) or is_reflexive(who.target)
+  if is_light and is_split_by_pronoun(verb.forms.base, later) { return [object_of(who)] + later }
+  later + [object_of(who)]
+}
