@@ -35,6 +35,10 @@ demo/main.stet is a longer example, with an activity feed and a story.
 | `Verb.with_past(verb, past, participle)` | A verb with forms of your own, such as "hanged" or "burnt". |
 | `Verb.with_forms(verb, s_form, past, participle, ing_form)` | A verb whose five forms are all written as you give them, with their capitals. |
 | `Phrase.new(verb, subject, features)` | Like `build`, for a `Verb`. |
+| `build_with_target(verb, doer, target, features)` | A `Phrase` that says who did what to whom. The doer may be `none`. |
+| `Phrase.with_target(verb, doer, target, features)` | Like `build_with_target`, for a `Verb`. |
+| `phrase.turn(voice)` | The same event in that voice. |
+| `phrase.parties` | The `doer` and the `target` as you gave them, or `none` if the phrase has no target. |
 
 A subject is `:i`, `:you`, `:he`, `:she`, `:it`, `:we`, `:they`, `:singular("the parcel")` or
 `:plural("Ann and Bo")`. Capitals and punctuation for a sentence are left to you.
@@ -85,18 +89,59 @@ capitals, or a hyphen before the particle. `Verb.with_past` splits them too, so 
 not "logged-in". `Verb.with_forms` splits nothing. Any other first word is taken for a base verb, so
 "sent" gives "sented", and "copy and paste" gives "copied and paste".
 
+## Who did what to whom
+A feed can build an event once, and tell it both ways:
+
+```stet
+past = Features { tense: :past }
+event = verbphrase.build_with_target("pick up", :singular("Ann"), :you, past)
+Console.print(event.clause())  // Ann picked you up
+Console.print(event.turn(:passive).clause())  // you were picked up by Ann
+Console.print(event.turn(:passive).text())  // were picked up by Ann
+```
+
+A doer and a target are given as subjects are. In the active, the doer is the subject and the target
+is the object. In the passive, the target is the subject, and the phrase ends with "by" and the
+doer, if there is one. Agreement, questions, negatives, contractions and commands go by that
+subject.
+
+**Pronouns** are me, you, him, her, it, us and them as an object or after "by". One that's given as
+text counts as that pronoun, so `:singular("You")` gives "Ann tagged you" and "You were tagged by
+Ann". The texts "me", "him", "her", "us" and "them" count too, and become I, he, she, we and they as
+subjects. They only count in lower case, so "US" is a name.
+
+**Reflexives.** If both parties are I, you or we, the object is "myself", "yourself" or "ourselves".
+Two third persons are taken for different people, as in "she blames her". For the same person, give
+the target as the text myself, yourself, yourselves, himself, herself, itself, ourselves or
+themselves. It may have any capitals, and is written as you give it.
+
+**The object's place** is marked by a word "_", as in "add _ to the team", which a passive drops.
+With no mark, the object goes last, as in "picked up the boxes". But a pronoun or a reflexive goes
+right after the verb if the only later word is up, down, out, off, away or back, or if the verb is
+just "log in", "log on", "sign in" or "check in". Capitals don't matter, and "login" counts too.
+
+The words can't always settle the place. "Turn on" gives "Ann turned on it", which is right for a
+rival and wrong for a lamp, so write "turn _ on" for "Ann turned it on". Likewise "run up" gives
+"ran it up", so write "run up _" for a hill. In a phrase with no target, "_" is an ordinary word.
+
+Building or turning fails with a `GrammarError` for a blank doer or target, a verb with more than
+one mark, an active with no doer, a reflexive doer, or the passive of a phrase whose object would be
+reflexive. It also fails wherever `build` would for that subject. A phrase with no target can't be
+turned into the other voice.
+
 ## What's proved
-These hold for every verb, subject and combination of features. grammar/rules.stet states most of
-them, and proved.stet has those that span several calls.
+These hold for every verb, subject and combination of features. grammar/rules.stet and
+grammar/party_rules.stet state most of them, and proved.stet has those that span several calls.
 - `build` fails in just the cases above, and otherwise keeps the subject and the features that you
   gave it. The verb is your first word in lower case, after any "to", and the rest are its
   particles. If that word is split, as "login" is, its second part is the first particle, and only a
   hyphen is lost.
-- `text()` and `clause()` are exactly the chain of verbs, any subject and "not", and the particles,
-  in the right order, with a space between each two and the contractions that you asked for. A
-  subject that you give as text only loses the space around it.
+- `text()` and `clause()` are exactly the chain of verbs, any subject and "not", the particles, and
+  any object or "by" and doer. They're in the right order, with a space between each two and the
+  contractions that you asked for. Text that you give as `build`'s subject, or as a doer or a target
+  that's no pronoun, only loses the space around it.
 - The main verb is the last of the chain, in the form that the features and the subject call for,
-  and the phrase ends with its particles.
+  and only its particles and any object or "by" and doer follow it.
 - `build` gives a listed verb its listed form, whatever the spelling rules say. "Be" has its own
   table, which is proved to give "am", "was" and the rest when it's the main verb.
 - It gives "lie to" and "lie about" the past and participle "lied". No other verb's forms depend on
@@ -112,8 +157,15 @@ them, and proved.stet has those that span several calls.
 - A helping "do" is written exactly when a question or a negative has no other helper or form of
   "be". The one exception is a negative command, which always takes it: "do not be late".
 - The helping verbs are the same for every verb but "be".
-- Recasting changes the tense and keeps the verb, the subject and every other feature. It only fails
-  for a command, and recasting back restores any other phrase.
+- Recasting changes the tense and keeps the verb, the subject, any doer and target, and every other
+  feature. It only fails for a command, and recasting back restores any other phrase.
+- Building with a target and turning fail in just the cases above. The subject, the pronouns, the
+  reflexives and the object's place are as described there, so each party has one place in the
+  clause, apart from a command's "you". No "_" is left after the verb, unless that's a party's name.
+- If neither party is a pronoun, an active statement begins with its doer. A passive one begins with
+  its target, and ends with "by" and its doer.
+- Turning changes the voice, and keeps the verb, the doer, the target and every other feature.
+  Asking for the voice that a phrase has changes nothing, and turning back always restores it.
 
 The proofs rely on Stet's own libraries to split, trim, join and lower the case of text. Two rules
 are checked when the package is built: each line of words/irregular.txt has three words or five, and
@@ -130,6 +182,8 @@ no verb is there twice.
   are checked against a spell checker's dictionary. A verb that it lacks may be wrong unnoticed.
 - **Which words are split.** Each of the eleven is compared with its two words, and thousands of
   words like them are checked to stay whole.
-- **How the seven pronouns are spelled, and which helpers' forms and contractions are refused as
-  verbs.** The claims take these from the code, and the tests try each one.
+- **That a mark is found whatever space is around it, and no other word is lost with it.** The
+  proofs take the verb's later words from Stet's library. Examples and generated verbs check them.
+- **How the seven subject pronouns are spelled, and which helpers' forms and contractions are
+  refused as verbs.** The claims take these from the code, and the tests try each one.
 - **Which reason an error gives, and its message,** by examples.

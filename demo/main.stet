@@ -1,5 +1,5 @@
-// A program that uses the package. It prints an activity feed, and then tells a story in two
-// tenses.
+// A program that uses the package. It prints an activity feed, tells one event in both voices, and
+// then tells a story in two tenses.
 
 import verbphrase { Features, Subject }
 
@@ -14,6 +14,15 @@ fn print_feed() {
   for (subject, verb) in events {
     Console.print("{verbphrase.build(verb, subject, done).clause()}.")
   }
+}
+
+fn print_event() {
+  event = verbphrase.build_with_target("pick up", :singular("Ann"), :singular("You"), Features {
+    tense: :past,
+  })
+
+  Console.print("{event.clause()}.")
+  Console.print("{event.turn(:passive).clause()}.")
 }
 
 fn print_story() {
@@ -31,5 +40,6 @@ fn print_story() {
 
 fn main() {
   print_feed()
+  print_event()
   print_story()
 }

@@ -1,6 +1,6 @@
 import system { FakeLog, FakeStdout }
 
-test "the demo prints its feed and its story" {
+test "the demo prints its feed, its event and its story" {
   var stdout = FakeStdout.new()
   code = with Console = edit stdout, Log = FakeLog.new() { main() }
   expect code == 0
@@ -8,6 +8,8 @@ test "the demo prints its feed and its story" {
     "Your order has been sent out.",
     "Two photos have been tagged.",
     "Your password has been reset.",
+    "Ann picked you up.",
+    "You were picked up by Ann.",
     "The train doesn't stop, and she's running away, and she's lied to him.",
     "The train didn't stop, and she was running away, and she'd lied to him.",
   ]
