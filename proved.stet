@@ -32,12 +32,6 @@ spec fn ends_with_verb(text: [u8], word: [u8], tail: [u8]) -> Bool {
   text == ending or text.ends_with(" " + ending)
 }
 
-// A phrase's particles, along with any object or "by" and doer.
-spec fn tail_of(phrase: Phrase) -> [u8] {
-  parties = phrase.parties else return phrase.verb.particles
-  party_rules.tail(phrase.verb, parties, phrase.features.voice).join(" ")
-}
-
 // "Be" is left out because a subject or a "not" can follow it, as in "is she".
 pub proof fn a_phrase_ends_with_its_verb(phrase: Phrase) {
   require phrase.verb.forms.base != "be"
@@ -45,8 +39,8 @@ pub proof fn a_phrase_ends_with_its_verb(phrase: Phrase) {
   spec word =
     rules.main_verb(phrase.verb.forms, subjects.agreement(phrase.subject), phrase.features)
 
-  claim ends_with_verb(phrase.text(), word, tail_of(phrase))
-  claim ends_with_verb(phrase.clause(), word, tail_of(phrase))
+  claim ends_with_verb(phrase.text(), word, phrase.tail())
+  claim ends_with_verb(phrase.clause(), word, phrase.tail())
 }
 
 // A listed form beats the spelling rules, all the way to the text that a caller gets.

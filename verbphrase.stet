@@ -238,18 +238,16 @@ fn Phrase.words(self, shows_subject: Bool) -> List<Text> {
 
   claim result == rules.in_order(spelled, @verb, @tail(), @subject, @features, shows_subject)
 
-  wording.words(@verb, @tail(), @subject, @features, shows_subject)
+  if @parties is some(parties) {
+    after = tail.words(@verb, parties, @features.voice).join(" ")
+    return wording.words(@verb, after, @subject, @features, shows_subject)
+  }
+
+  wording.words(@verb, @verb.particles, @subject, @features, shows_subject)
 }
 
-// All that follows the main verb.
-fn Phrase.tail(self) -> Text {
-  claim result
-    == if @parties is some(given) {
-      party_rules.tail(@verb, given, @features.voice).join(" ")
-    } else {
-      @verb.particles
-    }
-
+// All that follows the main verb: its particles, along with any object or "by" and doer.
+pub spec fn Phrase.tail(self) -> [u8] {
   parties = @parties else return @verb.particles
-  tail.words(@verb, parties, @features.voice).join(" ")
+  party_rules.tail(@verb, parties, @features.voice).join(" ")
 }
