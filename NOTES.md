@@ -1,9 +1,10 @@
 # Notes
 
 ## Open questions
-1. **Should a plural "you" give "yourselves"?** The ticket says that "you" and "you" give
-   "yourself", and that a pronoun given as text counts as that pronoun. So `:plural("you")` gives
-   "yourself" too, and a caller who wants "yourselves" gives that as the target.
+1. **May an adverb come before "not"?** The ticket puts it straight after the first verb, or after a
+   question's subject, and has no negative case. That would give "has already not left" and "has she
+   already not left", which rule 2 forbids. So the adverb follows the "not": "has not already left"
+   and "has she not already left". There's no way to ask for "has still not left".
 
 ## Rules that must always hold
 1. In either voice, only the first verb agrees, and only with the subject.
@@ -13,7 +14,7 @@
    "be", or in a negative command, as in "do not be late". That's the one departure from SPEC.md.
 4. Unless I give my own, a listed form always beats the spelling rules.
 5. My verb is the last in the chain, and its particles stay behind it, in their order. Only the
-   object may stand between them.
+   object may stand between them, or after "be" a question's subject, a "not" and the adverb.
 6. Recasting a phrase changes its tense and nothing else, and recasting it back restores it.
 7. I'm told when English has no such phrase, and every other request gets its phrase.
 8. A form that I give is the form that the phrase shows, letter for letter. An accent that's
@@ -22,6 +23,8 @@
    restores it.
 10. The clause shows my doer and my target once each, except for a command's "you", and never shows
     the mark.
+11. The phrase shows my adverb once, as I wrote it, apart from the space around it.
+12. Taking the adverb out leaves just the words that the phrase has without one, in the same order.
 
 ## Other rules
 - The verb's first word is put in lower case, except by `Verb.with_forms`, and a "to" before it is
@@ -41,12 +44,18 @@
 - A past conditional is the same with or without the perfect: "would have gone".
 - A negative is contracted in preference to a pronoun: "she isn't", and not "she's not". "Am not"
   gives "I'm not", and "aren't I" in a question.
-- Only a pronoun joins its verb, only in `clause()`, and never as the last word: "she is".
+- Only a pronoun joins its verb, only in `clause()`, and never as the last word: "she is". An
+  adverb doesn't count as a later word, so it's "she is already" too.
 - Contractions use the ASCII apostrophe.
 - Recasting starts from a `Phrase`, since text alone is ambiguous: "put" is present or past.
-- A mark is a whole word, so "_," and "__" are ordinary words. So is a "_" in a doer or a target.
+- A mark is a whole word, so "_," and "__" are ordinary words. So is a "_" in a doer, a target or
+  an adverb.
+- A plural "you" as both parties gives "yourself". For "yourselves", I give that as the target.
 - A reflexive that I give as the target isn't checked against the doer: "Ann hurt themselves". It
   has no passive even when there's no doer.
 - "I" and "we" are different parties, as in "I signed us up".
 - A request with several faults is refused for one in its doer, target or marks before any other
   grammar error.
+- A second adverb replaces the first.
+- A "not" in my adverb is my own word, as in "has not yet left". It brings no "do", is never
+  contracted, and doesn't stand in for a negative's "not".
