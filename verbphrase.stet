@@ -5,6 +5,7 @@ pub module
 
 must only panic explicitly
 
+import unicode
 import ./grammar/chain
 import ./grammar/features as grammar
 import ./grammar/parties as party
@@ -43,6 +44,7 @@ pub table GrammarError | message: Str {
   reflexive_passive    | "a phrase with a reflexive object has no passive"
   several_marks        | "the verb has more than one \"_\""
   no_target            | "a phrase with no target can't change its voice"
+  blank_adverb         | "the adverb is blank"
 }
 
 pub GrammarError is Shown {
@@ -55,6 +57,7 @@ pub type Phrase {
   pub readonly subject: Subject,
   pub readonly features: Features,
   pub readonly parties: Parties?,
+  pub readonly adverb: Text?,
 }
   claim refusal(@verb, @subject, @features) is none
   claim if @parties is some(parties) {
@@ -97,7 +100,7 @@ pub fn Phrase.new(
   }
 
   if refusal(verb, subject, features) is some(reason) { fail reason }
-  Phrase { verb, subject, features, parties: none }
+  Phrase { verb, subject, features, parties: none, adverb: none }
 }
 
 // Builds the phrase that says who did what to whom, as in "Ann picked me up" or "I was picked up by
@@ -145,7 +148,7 @@ pub fn Phrase.with_target(
   if parties_refusal(verb, parties, features.voice) is some(reason) { fail reason }
   subject = parties.subject(features.voice) else fail GrammarError.active_without_doer
   if refusal(verb, subject, features) is some(reason) { fail reason }
-  Phrase { verb, subject, features, parties }
+  Phrase { verb, subject, features, parties, adverb: none }
 }
 
 fn parties_refusal(verb: Verb, parties: Parties, voice: Voice) -> GrammarError? {
@@ -195,6 +198,14 @@ pub fn Phrase.clause(self) -> Text {
   @words(shows_subject: @features.mood != :imperative).join(" ")
 }
 
+// Returns the same phrase with an adverb, as in "has already been sent". It may be several words,
+// and it replaces any adverb that the phrase had.
+pub fn Phrase.with_adverb(self, adverb: Str) -> Phrase fails GrammarError {
+  trimmed = unicode.trim(adverb)
+  if trimmed.is_empty() { fail GrammarError.blank_adverb }
+  Phrase { ..self, adverb: trimmed }
+}
+
 // Returns the same phrase in another tense, so that "didn't stop" becomes "won't stop". This only
 // fails for a command, which has no past or future.
 pub fn Phrase.recast(self, tense: Tense) -> Phrase fails GrammarError {
@@ -230,7 +241,8 @@ pub fn Phrase.turn(self, voice: Voice) -> Phrase fails GrammarError {
 
   if voice == @features.voice { return self }
   parties = @parties else fail GrammarError.no_target
-  Phrase.with_target(@verb, parties.doer, parties.target, Features { ..@features, voice })
+  turned = Phrase.with_target(@verb, parties.doer, parties.target, Features { ..@features, voice })
+  Phrase { ..turned, adverb: @adverb }
 }
 
 fn Phrase.words(self, shows_subject: Bool) -> List<Text> {
@@ -240,10 +252,10 @@ fn Phrase.words(self, shows_subject: Bool) -> List<Text> {
 
   if @parties is some(parties) {
     after = tail.words(@verb, parties, @features.voice).join(" ")
-    return wording.words(@verb, after, @subject, @features, shows_subject)
+    return wording.words(@verb, after, @adverb, @subject, @features, shows_subject)
   }
 
-  wording.words(@verb, @verb.particles, @subject, @features, shows_subject)
+  wording.words(@verb, @verb.particles, @adverb, @subject, @features, shows_subject)
 }
 
 // All that follows the main verb: its particles, along with any object or "by" and doer.

@@ -11,6 +11,7 @@ import ./subject as subjects { Subject }
 pub fn words(
   verb: Verb,
   tail: Str,
+  adverb: Text?,
   subject: Subject,
   features: Features,
   shows_subject: Bool,
@@ -75,6 +76,12 @@ pub fn words(
     phrase.count(rules.is_negation) == if features.is_negative { 1 } else { 0 }
   }
 
+  // The adverb comes after any "not", since only a question's subject may part that from its verb.
+  if adverb is some(given) {
+    at = if adverb_leads(verb, verbs, features) { phrase.size - 1 } else { phrase.size }
+    phrase.insert(at, given)
+  }
+
   prove if says_no_not { verbs[1..].count(rules.is_negation) == 0 }
   phrase.extend(verbs[1..])
   prove if says_no_not {
@@ -83,6 +90,14 @@ pub fn words(
 
   if not tail.is_empty() { phrase.push(tail) }
   phrase
+}
+
+// Says that an adverb goes before the first verb, as in "just joined" and "always be kind". It
+// never does in a question or a negative.
+fn adverb_leads(verb: Verb, verbs: [Text], features: Features) -> Bool {
+  is_bare =
+    features.mood == :imperative or (features.mood == :subjunctive and features.tense == :present)
+  if is_bare { not features.is_negative } else { verbs.size == 1 and not verb.is_be() }
 }
 
 // Returns the first verb joined to its "not", if that's wanted and English has a word for it.
@@ -112,7 +127,7 @@ table negative_form(verb: Str, is_question: Bool) -> Str? {
 
 // Only a helper or "be" is shortened, or "she has a dog" would become "she's a dog". It also needs
 // a word after it, since nobody says "here she's", and it can't be the subjunctive of "she have
-// gone".
+// gone". An adverb doesn't count as that word, since it mustn't change any other.
 fn may_join_subject(verb: Verb, tail: Str, verbs: [Text], features: Features) -> Bool {
   if features.contractions != :everywhere { return false }
   if features.mood == :subjunctive and features.tense == :present { return false }

@@ -1,0 +1,116 @@
+// Examples of phrases that have an adverb.
+
+import verbphrase { Features, GrammarError, Phrase, Subject, Verb, build, build_with_target }
+
+const ann: Subject = :singular("Ann")
+const past = Features { tense: :past }
+const perfect = Features { aspect: :perfect }
+const question = Features { is_question: true }
+const contracted = Features { contractions: :everywhere }
+const command = Features { mood: :imperative }
+const subjunctive = Features { mood: :subjunctive }
+
+fn clause(verb: Str, subject: Subject, adverb: Str, features: Features = Features {}) -> Text {
+  build(verb, subject, features).with_adverb(adverb).clause()
+}
+
+test "an adverb follows the first helper, with or without the subject, and after recasting" {
+  sent = build("send", :it, Features { ..perfect, voice: :passive }).with_adverb("already")
+  expect sent.clause() == "it has already been sent" and sent.text() == "has already been sent"
+  expect sent.recast(:future).clause() == "it will already have been sent"
+  expect clause("leave", :she, "ever", Features { ..subjunctive, tense: :future })
+    == "she were ever to leave"
+}
+
+test "turning and recasting keep the adverb, and place it afresh" {
+  picked = build_with_target("pick up", ann, :i, past).with_adverb("just")
+  expect picked.clause() == "Ann just picked me up" and picked.text() == "just picked me up"
+
+  turned = picked.turn(:passive)
+  expect turned.clause() == "I was just picked up by Ann"
+  expect turned.turn(:active).clause() == "Ann just picked me up" and turned.turn(:active) == picked
+  expect turned.turn(:active).recast(:future).clause() == "Ann will just pick me up"
+}
+
+test "an adverb follows a question's subject" {
+  expect clause("leave", :she, "already", Features { ..question, aspect: :perfect })
+    == "has she already left"
+  expect clause("leave", :she, "already", Features { ..question, tense: :past })
+    == "did she already leave"
+  expect clause("be late", :they, " almost always ", question) == "are they almost always late"
+}
+
+test "an adverb follows \"be\", and comes before any other main verb" {
+  expect clause("be late", :they, " almost always ") == "they are almost always late"
+  expect clause("have a dog", :she, "already", contracted) == "she already has a dog"
+  expect clause("do it", :she, "often") == "she often does it"
+  expect clause("will it", :they, "really", contracted) == "they really will it"
+}
+
+test "an adverb neither makes a contraction nor stops one" {
+  expect clause("leave", :she, "already", Features { ..contracted, aspect: :perfect })
+    == "she's already left"
+  expect clause("be late", :she, "always", contracted) == "she's always late"
+  expect clause("be", :she, "already", contracted) == "she is already"
+}
+
+test "\"never\" is an adverb like any other" {
+  expect clause("stop", :she, "never") == "she never stops"
+  expect clause("stop", :she, "never", Features { ..contracted, mood: :conditional })
+    == "she'd never stop"
+  expect clause("stop", :you, "never", command) == "never stop"
+}
+
+test "an adverb comes before a bare \"be\" or \"have\"" {
+  expect clause("be kind", :you, "always", command) == "always be kind"
+  expect clause("send", :it, "always", Features { ..subjunctive, voice: :passive })
+    == "it always be sent"
+  expect clause("leave", :they, "already", Features { ..subjunctive, aspect: :perfect })
+    == "they already have left"
+  expect clause("leave", :they, "already", perfect) == "they have already left"
+}
+
+test "an adverb never parts \"not\" from its verb" {
+  (verb, subject, features, in_full, short) = each(
+    ("leave", Subject.she, perfect, "she has not always left", "she hasn't always left"),
+    ("stop", Subject.she, past, "she did not always stop", "she didn't always stop"),
+    ("stop", Subject.she, question, "does she not always stop", "doesn't she always stop"),
+    ("be late", Subject.i, Features {}, "I am not always late", "I'm not always late"),
+    ("be late", Subject.i, question, "am I not always late", "aren't I always late"),
+    ("be late", Subject.you, command, "do not always be late", "don't always be late"),
+    ("go", Subject.she, subjunctive, "she should not always go", "she shouldn't always go"),
+  )
+  negative = Features { ..features, is_negative: true }
+  expect clause(verb, subject, "always", negative) == in_full
+  expect clause(verb, subject, "always", Features { ..negative, contractions: :everywhere })
+    == short
+}
+
+test "an adverb keeps its capitals, beside a caller's own forms" {
+  dm = Verb.with_forms("DM", "DMs", "DM'd", "DM'd", "DMing")
+  typing = Phrase.with_target(dm, ann, :we, Features { aspect: :progressive }).with_adverb("STILL")
+  expect typing.clause() == "Ann is STILL DMing us"
+  expect typing.turn(:passive).clause() == "we are STILL being DM'd by Ann"
+}
+
+test "an adverb only loses the space around it, whatever its words are" {
+  adverb = each("very,  very\toften", "not", "not yet", "_", "to", "me", "de\u{301}ja\u{300}")
+  tagged = build_with_target("tag _ here", :she, :he, Features { ..contracted, aspect: :perfect })
+    .with_adverb("\u{a0} {adverb}\n")
+  expect tagged.clause() == "she's {adverb} tagged him here"
+  expect tagged.turn(:passive).text() == "has {adverb} been tagged here by her"
+}
+
+test "a second adverb replaces the first, and the phrase that was given it stays as it was" {
+  joined = build("join", ann, past)
+  just = joined.with_adverb(" just ")
+  expect just.with_adverb("finally").clause() == "Ann finally joined"
+  expect just.adverb == "just" and just.clause() == "Ann just joined"
+  expect joined.adverb is none and joined.clause() == "Ann joined"
+}
+
+test "a blank adverb is refused" {
+  phrase = each(build("join", ann), build_with_target("tag", ann, :we).with_adverb("just"))
+  expect phrase.with_adverb(each(" ", "", "\u{a0}\n")) fails GrammarError.blank_adverb
+  expect "{GrammarError.blank_adverb}" == "the adverb is blank"
+}
