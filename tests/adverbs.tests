@@ -114,3 +114,27 @@ test "a blank adverb is refused" {
   expect phrase.with_adverb(each(" ", "", "\u{a0}\n")) fails GrammarError.blank_adverb
   expect "{GrammarError.blank_adverb}" == "the adverb is blank"
 }
+
+test "any adverb is shown once, and taking it out leaves the phrase as it was" (
+  middle: Text,
+  subject: Subject,
+  features: Features,
+) {
+  // No other word of the phrase can be mistaken for this.
+  adverb = "<{middle}{subject.words()}>"
+  verb = each("be", "be late", "have", "pick _ up")
+  has_target = each(false, true)
+  plain = (if has_target {
+    build_with_target(verb, subject, :they, features)
+  } else {
+    build(verb, subject, features)
+  }) catch GrammarError(_) {
+    return
+  }
+
+  phrase = plain.with_adverb(" {adverb} ")
+  for (shown, without) in [(phrase.text(), plain.text()), (phrase.clause(), plain.clause())] {
+    expect shown.count(adverb) == 1
+    expect " {shown} ".replace(" {adverb} ", " ") == " {without} "
+  }
+}

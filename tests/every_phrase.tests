@@ -111,15 +111,32 @@ fn model_chain(verb: Sample, subject: Str, features: Features) -> Text {
 }
 
 // Returns the phrase's text and its clause.
-fn model(verb: Sample, particles: Str, subject: Str, features: Features) -> (Text, Text) {
+fn model(
+  verb: Sample,
+  particles: Str,
+  subject: Str,
+  features: Features,
+  adverb: Str? = none,
+) -> (Text, Text) {
   chain = model_chain(verb, subject, features)
   first = chain.cut(' ').0
-  rest = "{if features.is_negative { " not" } else { "" }}{chain.trim_prefix(first)}{particles}"
+  is_helper_or_be = chain.has(' ') or ["am", "is", "are", "was", "were", "be"].has(first)
+  is_bare = ["be", "have"].has(first)
+    and (features.mood == :imperative
+      or (features.mood, features.tense) == (:subjunctive, :present))
+  (before, after) = match adverb {
+    none => ("", "")
+    some(word) if features.is_question or (is_helper_or_be and not is_bare) => ("", " {word}")
+    some(word) => ("{word} ", "")
+  }
+
+  negation = if features.is_negative { " not" } else { "" }
+  rest = "{negation}{after}{chain.trim_prefix(first)}{particles}"
   if features.is_question {
     return ("{first} {subject}{rest}", "{first} {subject}{rest}")
   }
 
-  text = "{first}{rest}"
+  text = "{before}{first}{rest}"
   (text, if features.mood == :imperative { text } else { "{subject} {text}" })
 }
 
@@ -220,8 +237,9 @@ fn contracted_model(
   particles: Str,
   subject: Str,
   features: Features,
+  adverb: Str? = none,
 ) -> (Text, Text) {
-  in_full = model(verb, particles, subject, features)
+  in_full = model(verb, particles, subject, features, adverb)
   text = with_short_negative(in_full.0, subject)
   clause = with_short_negative(in_full.1, subject)
 
@@ -229,10 +247,14 @@ fn contracted_model(
   is_main_have = verb == :have and not model_chain(verb, subject, features).has(' ')
   is_bare = features.mood == :subjunctive and features.tense == :present
 
+  // "She is" has to be left when the adverb is taken out of "she is already".
+  is_only_verb = not model(verb, particles, subject, features).0.has(' ')
+
   may_join = features.contractions == :everywhere
     and ["I", "you", "he", "she", "it", "we", "they"].has(subject)
     and not is_main_have
     and not is_bare
+    and not is_only_verb
   (text, if may_join { with_short_pronoun(clause, subject) } else { clause })
 }
 
@@ -307,7 +329,7 @@ const objects = Map.of_pairs([
 const reflexives = Map.of_pairs([("I", "myself"), ("you", "yourself"), ("we", "ourselves")])
 
 // The text and the clause for "give up" with a doer and a target, if English has them.
-fn event_model(doer: Str, target: Str, features: Features) -> (Text, Text)? {
+fn event_model(doer: Str, target: Str, features: Features, adverb: Str? = none) -> (Text, Text)? {
   reflexive = if doer == target { reflexives.get(doer) } else { none }
   (subject, tail) = if features.voice == :passive {
     if reflexive is not none { return none }
@@ -319,8 +341,8 @@ fn event_model(doer: Str, target: Str, features: Features) -> (Text, Text)? {
   }
 
   if not is_english(:give, subject, features) { return none }
-  if features.contractions == :off { return model(:give, tail, subject, features) }
-  contracted_model(:give, tail, subject, features)
+  if features.contractions == :off { return model(:give, tail, subject, features, adverb) }
+  contracted_model(:give, tail, subject, features, adverb)
 }
 
 fn shown(make: fn() -> Phrase fails GrammarError) -> (Text, Text)? {
@@ -342,6 +364,42 @@ test "every event matches the model, whether it's built in its voice or turned i
       voice: Voice = if features.voice == :active { :passive } else { :active }
       expect shown(() => phrase.turn(voice))
         == event_model(doer_name, target_name, Features { ..features, voice })
+    }
+  }
+}
+
+test "every phrase with an adverb matches the model, whether it's built in its tense or recast" {
+  verb = each(Sample.all)
+  particles = each(verb.particles, "")
+  contractions = each(Contractions.all)
+  for (subject, name) in subjects {
+    for plain in all_features().filter(features => is_english(verb, name, features)) {
+      features = Features { ..plain, contractions }
+      expected = if contractions == :off {
+        model(verb, particles, name, features, "almost always")
+      } else {
+        contracted_model(verb, particles, name, features, "almost always")
+      }
+
+      phrase = verbphrase.build("{verb.name}{particles}", subject, features)
+      expect shown(() => phrase.with_adverb("almost always")) == expected
+      expect shown(() => phrase.recast(:present).with_adverb("almost always").recast(plain.tense))
+        == expected
+    }
+  }
+}
+
+test "every event with an adverb matches the model, before and after it's turned" {
+  verb = Verb.new("give up")
+  (doer, doer_name) = each(subjects)
+  (target, target_name) = each((Subject.i, "I"), (Subject.you, "you"), (:singular("Bo"), "Bo"))
+  contractions = each(Contractions.off, Contractions.everywhere)
+  for plain in all_features() {
+    features = Features { ..plain, contractions }
+    phrase = Phrase.with_target(verb, doer, target, features) catch _ { continue }
+    for voice in Voice.all {
+      expect shown(() => phrase.with_adverb("just").turn(voice))
+        == event_model(doer_name, target_name, Features { ..features, voice }, "just")
     }
   }
 }
