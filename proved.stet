@@ -1,5 +1,6 @@
 // Rules that span several calls. This file is only here for its proofs.
 
+import unicode
 import ./grammar/chain
 import ./grammar/party_rules
 import ./grammar/rules
@@ -138,4 +139,67 @@ pub proof fn names_keep_their_parts(phrase: Phrase, doer: Subject, target: Subje
 
   a_statement_begins_with_its_subject(phrase)
   if phrase.features.voice == :passive { a_passive_ends_with_its_doer(phrase, doer) }
+}
+
+// Says that a text is another one with whole words put in at one place, and no other change.
+spec fn is_with(longer: [u8], plain: [u8], added: [u8]) -> Bool {
+  longer == added + " " + plain or longer == plain + " " + added or any at in 0..plain.size {
+    plain[at] == ' ' and longer == plain[..at] + " " + added + plain[at..]
+  }
+}
+
+proof fn joins_with(plain: [[u8]], at: Int, added: [u8]) {
+  require plain.size > 0 and 0 <= at <= plain.size
+
+  claim is_with((plain[..at] + [added] + plain[at..]).join(" "), plain.join(" "), added)
+
+  if 0 < at < plain.size {
+    before = plain[..at].join(" ")
+    after = plain[at..].join(" ")
+    prove plain == plain[..at] + plain[at..]
+    prove plain.join(" ") == before + " " + after
+    prove (plain[..at] + [added] + plain[at..]).join(" ") == before + " " + added + " " + after
+    prove plain.join(" ")[before.size] == ' '
+    prove plain.join(" ")[..before.size] == before
+    prove plain.join(" ")[before.size..] == " " + after
+  }
+}
+
+proof fn an_adverb_changes_no_word(phrase: Phrase, tail: [u8], adverb: Text, shows_subject: Bool) {
+  spec verbs = chain.spell(phrase.verb, subjects.agreement(phrase.subject), phrase.features)
+  spec plain =
+    rules.in_order(verbs, phrase.verb, tail, none, phrase.subject, phrase.features, shows_subject)
+  spec longer =
+    rules.in_order(verbs, phrase.verb, tail, adverb, phrase.subject, phrase.features, shows_subject)
+
+  claim is_with(longer.join(" "), plain.join(" "), adverb)
+
+  at = if rules.has_adverb_first(verbs, phrase.verb, phrase.features) {
+    if shows_subject { 1 } else { 0 }
+  } else {
+    plain.size - (verbs.size - 1) - (if tail == "" { 0 } else { 1 })
+  }
+
+  prove plain.size > 0 and 0 <= at <= plain.size
+  prove longer == plain[..at] + [adverb] + plain[at..]
+  joins_with(plain, at, adverb)
+}
+
+// An adverb is shown once, as it's written, and no word is lost, moved or contracted because of it.
+pub fn add_adverb(plain: Phrase, adverb: Str) -> Phrase {
+  require plain.adverb is none
+
+  claim if succeeds {
+    is_with(result.text(), plain.text(), unicode.trim(adverb))
+      and is_with(result.clause(), plain.clause(), unicode.trim(adverb))
+  }
+
+  phrase = plain.with_adverb(adverb)
+  if phrase.adverb is some(kept) {
+    prove phrase.tail() == plain.tail()
+    proof an_adverb_changes_no_word(plain, plain.tail(), kept, false)
+    proof an_adverb_changes_no_word(plain, plain.tail(), kept, plain.features.mood != :imperative)
+  }
+
+  phrase
 }

@@ -77,6 +77,7 @@ pub fn build(verb: Str, subject: Subject, features: Features = Features {}) -> P
         and result.subject == subject
         and result.features == features
         and result.parties is none
+        and result.adverb is none
     }
   } else {
     fails VerbError
@@ -97,6 +98,7 @@ pub fn Phrase.new(
       and result.subject == old subject
       and result.features == features
       and result.parties is none
+      and result.adverb is none
   }
 
   if refusal(verb, subject, features) is some(reason) { fail reason }
@@ -122,6 +124,7 @@ pub fn build_with_target(
         and result.verb == usual
         and result.parties == parties
         and result.features == features
+        and result.adverb is none
     }
   } else {
     fails VerbError
@@ -141,7 +144,10 @@ pub fn Phrase.with_target(
 
   claim fails == party_rules.has_no_phrase(old verb, given, features)
   claim if succeeds {
-    result.verb == old verb and result.parties == given and result.features == features
+    result.verb == old verb
+      and result.parties == given
+      and result.features == features
+      and result.adverb is none
   }
 
   parties = Parties { doer, target }
@@ -180,7 +186,7 @@ pub Phrase is Shown {
     spec spelled = chain.spell(@verb, subjects.agreement(@subject), @features)
 
     claim result
-      == rules.in_order(spelled, @verb, @tail(), @subject, @features, shows_subject: false)
+      == rules.in_order(spelled, @verb, @tail(), @adverb, @subject, @features, shows_subject: false)
         .join(" ")
 
     @words(shows_subject: false).join(" ")
@@ -193,7 +199,8 @@ pub fn Phrase.clause(self) -> Text {
   spec is_command = @features.mood == :imperative
 
   claim result
-    == rules.in_order(spelled, @verb, @tail(), @subject, @features, not is_command).join(" ")
+    == rules.in_order(spelled, @verb, @tail(), @adverb, @subject, @features, not is_command)
+      .join(" ")
 
   @words(shows_subject: @features.mood != :imperative).join(" ")
 }
@@ -201,6 +208,13 @@ pub fn Phrase.clause(self) -> Text {
 // Returns the same phrase with an adverb, as in "has already been sent". It may be several words,
 // and it replaces any adverb that the phrase had.
 pub fn Phrase.with_adverb(self, adverb: Str) -> Phrase fails GrammarError {
+  claim fails == (unicode.trim(adverb) == "")
+  claim if succeeds {
+    result.adverb is some(kept)
+      and kept == unicode.trim(adverb)
+      and Phrase { ..result, adverb: @adverb } == self
+  }
+
   trimmed = unicode.trim(adverb)
   if trimmed.is_empty() { fail GrammarError.blank_adverb }
   Phrase { ..self, adverb: trimmed }
@@ -211,7 +225,10 @@ pub fn Phrase.with_adverb(self, adverb: Str) -> Phrase fails GrammarError {
 pub fn Phrase.recast(self, tense: Tense) -> Phrase fails GrammarError {
   claim fails == (@features.mood == :imperative and tense != :present)
   claim if succeeds {
-    result.verb == @verb and result.subject == @subject and result.parties == @parties
+    result.verb == @verb
+      and result.subject == @subject
+      and result.parties == @parties
+      and result.adverb == @adverb
   }
 
   claim if succeeds { result.features == Features { ..@features, tense } }
@@ -234,7 +251,10 @@ pub fn Phrase.turn(self, voice: Voice) -> Phrase fails GrammarError {
     }
 
   claim if succeeds {
-    result.verb == @verb and result.parties == @parties and result.features == features
+    result.verb == @verb
+      and result.parties == @parties
+      and result.adverb == @adverb
+      and result.features == features
   }
 
   claim if voice == @features.voice { succeeds and result == self }
@@ -248,7 +268,8 @@ pub fn Phrase.turn(self, voice: Voice) -> Phrase fails GrammarError {
 fn Phrase.words(self, shows_subject: Bool) -> List<Text> {
   spec spelled = chain.spell(@verb, subjects.agreement(@subject), @features)
 
-  claim result == rules.in_order(spelled, @verb, @tail(), @subject, @features, shows_subject)
+  claim result
+    == rules.in_order(spelled, @verb, @tail(), @adverb, @subject, @features, shows_subject)
 
   if @parties is some(parties) {
     after = tail.words(@verb, parties, @features.voice).join(" ")

@@ -37,6 +37,12 @@ pub fn spell(verb: Verb, agreement: Agreement, features: Features) -> List<Text>
     rules.can_take_not(result[0]) and (result.size > 1 or verb.forms.base == "be")
   }
 
+  // An adverb goes before a bare "be" or "have", and nothing else can help a verb that has no
+  // tense.
+  claim if rules.has_no_tense(features) and not features.is_negative and not features.is_question {
+    result.size == 1 or result[0] is "be" | "have"
+  }
+
   // The subjunctive is the same for every subject: "if I were", "if she were".
   shown: Agreement = if features.mood == :subjunctive { :other } else { agreement }
   links(verb, features).map(link => copy link.spell(verb, shown))

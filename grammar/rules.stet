@@ -79,12 +79,27 @@ pub spec fn uses_do_rightly(helping: [Text], forms: Forms, features: Features) -
   has_do == needs_do and every at in 1..helping.size { not is_do(helping[at]) }
 }
 
+pub spec fn has_no_tense(features: Features) -> Bool {
+  features.mood == :imperative or (features.mood == :subjunctive and features.tense == :present)
+}
+
+// Says that an adverb goes just before the first verb. Otherwise it follows that verb, a question's
+// subject and any "not".
+pub spec fn has_adverb_first(verbs: [Text], verb: Verb, features: Features) -> Bool {
+  first = verbs.first() else return false
+  is_helper_or_be = verbs.size > 1 or verb.forms.base == "be"
+  is_bare = first is "be" | "have" and has_no_tense(features)
+
+  not features.is_question and (is_bare or not is_helper_or_be)
+}
+
 // All of a phrase's words, given its verbs and the tail that follows them. Nothing comes between
 // the later verbs, or between the last of them and the tail.
 pub spec fn in_order(
   verbs: [Text],
   verb: Verb,
   tail: [u8],
+  adverb: Text?,
   subject: Subject,
   features: Features,
   shows_subject: Bool,
@@ -97,22 +112,27 @@ pub spec fn in_order(
     and features.contractions != :off
     and (first != "am" or features.is_question)
   leading = if takes_nt { with_nt(first) } else { first }
-  rest = if features.is_negative and not takes_nt { ["not"] + later } else { later }
+  negation = if features.is_negative and not takes_nt { ["not"] } else { [] }
+
+  added = if adverb is some(given) { [given] } else { [] }
+  is_first = has_adverb_first(verbs, verb, features)
+  before = if is_first { added } else { [] }
+  rest = negation + (if is_first { [] } else { added }) + later
 
   if features.is_question { return [leading, subject.words()] + rest }
-  if not shows_subject { return [leading] + rest }
+  if not shows_subject { return before + [leading] + rest }
 
-  // A pronoun joins a helper or "be" that has its tense, and isn't the last word.
+  // A pronoun joins a helper or "be" that has its tense, and that more than an adverb follows.
   may_join = features.contractions == :everywhere
     and subject.words().lower_ascii() is "i" | "you" | "he" | "she" | "it" | "we" | "they"
     and (verbs.size > 1 or verb.forms.base == "be")
-    and not (features.mood == :subjunctive and features.tense == :present)
-    and rest.size > 0
+    and not has_no_tense(features)
+    and negation.size + later.size > 0
   if may_join and kept_letters(leading) is some(count) {
     return [subject.words() + "'" + leading[leading.size - count..]] + rest
   }
 
-  [subject.words(), leading] + rest
+  [subject.words()] + before + [leading] + rest
 }
 
 spec fn with_nt(verb: [u8]) -> [u8] {

@@ -22,28 +22,33 @@ pub fn words(
   // Nothing comes between the later verbs, or between the last of them and the tail.
   claim result.size > ending.size and result[result.size - ending.size..] == ending
 
-  // Before those come just the first verb, the subject and any "not", which follows that verb.
+  // Before those come just the first verb, the subject, any adverb and any "not". That follows the
+  // first verb, and an adverb never parts them.
   claim if features.contractions == :off {
-    first_at = if shows_subject and not features.is_question { 1 } else { 0 }
+    added = if adverb is none { 0 } else { 1 }
+    is_adverb_first = not features.is_negative and rules.has_adverb_first(spelled, verb, features)
+    first_at = (if shows_subject and not features.is_question { 1 } else { 0 })
+      + (if is_adverb_first { added } else { 0 })
     not_at = if shows_subject or features.is_question { 2 } else { 1 }
 
     result[first_at] == spelled[0]
-      and (not_at == 1 or result[1 - first_at] == subject.words())
+      and (not_at == 1 or result[if features.is_question { 1 } else { 0 }] == subject.words())
       and if features.is_negative {
-        result[not_at] == "not" and result.size == not_at + 1 + ending.size
+        result[not_at] == "not" and result.size == not_at + 1 + added + ending.size
       } else {
-        result.size == not_at + ending.size
+        result.size == not_at + added + ending.size
       }
   }
 
   // With contractions too, every word is the one that the rules give.
-  claim result == rules.in_order(spelled, verb, tail, subject, features, shows_subject)
+  claim result == rules.in_order(spelled, verb, tail, adverb, subject, features, shows_subject)
 
   // No contraction loses a "not", doubles one or makes one up. The caller's words may have their
   // own.
   spec says_no_not = not rules.is_negation(subject.words())
     and not rules.is_negation(spelled[spelled.size - 1])
     and not rules.is_negation(tail)
+    and not (adverb is some(own) and rules.is_negation(own))
 
   claim if says_no_not {
     result.count(rules.is_negation) == if features.is_negative { 1 } else { 0 }
@@ -52,6 +57,7 @@ pub fn words(
   verbs = chain.spell(verb, subjects.agreement(subject), features)
   negated = contracted_negative(verbs[0], features)
   first = negated else verbs[0]
+  prove adverb_leads(verb, verbs, features) == rules.has_adverb_first(verbs, verb, features)
   prove if says_no_not {
     every word in verbs { not rules.is_negation(word) }
   }
@@ -95,9 +101,13 @@ pub fn words(
 // Says that an adverb goes before the first verb, as in "just joined" and "always be kind". It
 // never does in a question or a negative.
 fn adverb_leads(verb: Verb, verbs: [Text], features: Features) -> Bool {
-  is_bare =
-    features.mood == :imperative or (features.mood == :subjunctive and features.tense == :present)
-  if is_bare { not features.is_negative } else { verbs.size == 1 and not verb.is_be() }
+  if features.is_question or features.is_negative { return false }
+  is_bare(features) or (verbs.size == 1 and not verb.is_be())
+}
+
+// A command and a present subjunctive show no tense.
+fn is_bare(features: Features) -> Bool {
+  features.mood == :imperative or (features.mood == :subjunctive and features.tense == :present)
 }
 
 // Returns the first verb joined to its "not", if that's wanted and English has a word for it.
@@ -129,8 +139,7 @@ table negative_form(verb: Str, is_question: Bool) -> Str? {
 // a word after it, since nobody says "here she's", and it can't be the subjunctive of "she have
 // gone". An adverb doesn't count as that word, since it mustn't change any other.
 fn may_join_subject(verb: Verb, tail: Str, verbs: [Text], features: Features) -> Bool {
-  if features.contractions != :everywhere { return false }
-  if features.mood == :subjunctive and features.tense == :present { return false }
+  if features.contractions != :everywhere or is_bare(features) { return false }
   verbs.size > 1 or (verb.is_be() and (features.is_negative or not tail.is_empty()))
 }
 
