@@ -153,16 +153,7 @@ proof fn joins_with(plain: [[u8]], at: Int, added: [u8]) {
 
   claim is_with((plain[..at] + [added] + plain[at..]).join(" "), plain.join(" "), added)
 
-  if 0 < at < plain.size {
-    before = plain[..at].join(" ")
-    after = plain[at..].join(" ")
-    prove plain == plain[..at] + plain[at..]
-    prove plain.join(" ") == before + " " + after
-    prove (plain[..at] + [added] + plain[at..]).join(" ") == before + " " + added + " " + after
-    prove plain.join(" ")[before.size] == ' '
-    prove plain.join(" ")[..before.size] == before
-    prove plain.join(" ")[before.size..] == " " + after
-  }
+  if 0 < at < plain.size { prove plain == plain[..at] + plain[at..] }
 }
 
 proof fn an_adverb_changes_no_word(phrase: Phrase, tail: [u8], adverb: Text, shows_subject: Bool) {
@@ -180,7 +171,6 @@ proof fn an_adverb_changes_no_word(phrase: Phrase, tail: [u8], adverb: Text, sho
     plain.size - (verbs.size - 1) - (if tail == "" { 0 } else { 1 })
   }
 
-  prove plain.size > 0 and 0 <= at <= plain.size
   prove longer == plain[..at] + [adverb] + plain[at..]
   joins_with(plain, at, adverb)
 }
