@@ -39,6 +39,8 @@ demo/main.stet is a longer example, with an activity feed and a story.
 | `Phrase.with_target(verb, doer, target, features)` | Like `build_with_target`, for a `Verb`. |
 | `phrase.turn(voice)` | The same event in that voice. |
 | `phrase.parties` | The `doer` and the `target` as you gave them, or `none` if the phrase has no target. |
+| `phrase.with_adverb(adverb)` | The same phrase with that adverb, in place of any that it had. |
+| `phrase.adverb` | The adverb as it's shown, or `none`. |
 
 A subject is `:i`, `:you`, `:he`, `:she`, `:it`, `:we`, `:they`, `:singular("the parcel")` or
 `:plural("Ann and Bo")`. Capitals and punctuation for a sentence are left to you.
@@ -129,6 +131,29 @@ one mark, an active with no doer, a reflexive doer, or the passive of a phrase w
 reflexive. It also fails wherever `build` would for that subject. A phrase with no target can't be
 turned into the other voice.
 
+## Adverbs
+Any phrase can carry one adverb, with or without a target:
+
+```stet
+joined = verbphrase.build("join", :singular("Ann"), Features { tense: :past }).with_adverb("just")
+Console.print(joined.clause())  // Ann just joined
+Console.print(joined.text())  // just joined
+Console.print(joined.recast(:future).clause())  // Ann will just join
+```
+
+It may be several words, such as "almost always". It's written as you give it, without the space
+around it, and a blank one fails with `GrammarError.blank_adverb`. It changes no other word, so
+"never" brings no "do": "she never stops". Recasting and turning keep it, and place it afresh by the
+first row that fits:
+
+| The phrase | The adverb goes | Example |
+|-|-|-|
+| is negative | after "not" or "n't", and a question's subject | has not always left, hasn't she always left |
+| is a question | after the subject | has she already left |
+| is a command or a present subjunctive | before the first verb | always be kind |
+| has a helper or a form of "be" as its first verb | after that verb | has already been sent, is always late |
+| is any other | before the verb | she already has a dog |
+
 ## What's proved
 These hold for every verb, subject and combination of features. grammar/rules.stet and
 grammar/party_rules.stet state most of them, and proved.stet has those that span several calls.
@@ -136,12 +161,13 @@ grammar/party_rules.stet state most of them, and proved.stet has those that span
   gave it. The verb is your first word in lower case, after any "to", and the rest are its
   particles. If that word is split, as "login" is, its second part is the first particle, and only a
   hyphen is lost.
-- `text()` and `clause()` are exactly the chain of verbs, any subject and "not", the particles, and
-  any object or "by" and doer. They're in the right order, with a space between each two and the
-  contractions that you asked for. Text that you give as `build`'s subject, or as a doer or a target
-  that's no pronoun, only loses the space around it.
+- `text()` and `clause()` are exactly the chain of verbs, any subject, "not" and adverb, the
+  particles, and any object or "by" and doer. They're in the right order, with a space between each
+  two and the contractions that you asked for. Text that you give as `build`'s subject, or as a doer
+  or a target that's no pronoun, only loses the space around it.
 - The main verb is the last of the chain, in the form that the features and the subject call for,
-  and only its particles and any object or "by" and doer follow it.
+  and only its particles and any object or "by" and doer follow it. When "be" is the only verb, a
+  question's subject, a "not" and the adverb may come first.
 - `build` gives a listed verb its listed form, whatever the spelling rules say. "Be" has its own
   table, which is proved to give "am", "was" and the rest when it's the main verb.
 - It gives "lie to" and "lie about" the past and participle "lied". No other verb's forms depend on
@@ -157,15 +183,21 @@ grammar/party_rules.stet state most of them, and proved.stet has those that span
 - A helping "do" is written exactly when a question or a negative has no other helper or form of
   "be". The one exception is a negative command, which always takes it: "do not be late".
 - The helping verbs are the same for every verb but "be".
-- Recasting changes the tense and keeps the verb, the subject, any doer and target, and every other
-  feature. It only fails for a command, and recasting back restores any other phrase.
+- Recasting changes the tense and keeps the verb, the subject, any doer, target and adverb, and
+  every other feature. It only fails for a command, and recasting back restores any other phrase.
 - Building with a target and turning fail in just the cases above. The subject, the pronouns, the
   reflexives and the object's place are as described there, so each party has one place in the
-  clause, apart from a command's "you". No "_" is left after the verb, unless that's a party's name.
+  clause, apart from a command's "you". No "_" is left after the verb, unless that's a party's name
+  or the adverb.
 - If neither party is a pronoun, an active statement begins with its doer. A passive one begins with
   its target, and ends with "by" and its doer.
-- Turning changes the voice, and keeps the verb, the doer, the target and every other feature.
-  Asking for the voice that a phrase has changes nothing, and turning back always restores it.
+- Turning changes the voice, and keeps the verb, the doer, the target, any adverb and every other
+  feature. Asking for the voice that a phrase has changes nothing, and turning back always restores
+  it.
+- A phrase is built with no adverb. `with_adverb` fails just for a blank one, and otherwise keeps it
+  without the space around it, and changes nothing else. Its place is the one in the table above.
+- With an adverb, `text()` and `clause()` are what they are without one, byte for byte, with the
+  adverb and a space put in once, at either end or between two words.
 
 The proofs rely on Stet's own libraries to split, trim, join and lower the case of text. Two rules
 are checked when the package is built: each line of words/irregular.txt has three words or five, and
@@ -174,7 +206,8 @@ no verb is there twice.
 ## What's only tested
 - **Which helpers each feature calls for, and their forms,** apart from when "do" appears. Every
   combination of features and kind of subject is compared with a plain model, with and without
-  contractions, for "be" and four other verbs. Other verbs get the same helpers, as proved above.
+  contractions and an adverb, for "be" and four other verbs. Other verbs get the same helpers, as
+  proved above.
 - **That the list of irregular verbs is read correctly and is right English.** Each verb's five
   forms are compared with a second list that was written by hand, alone and after each prefix.
 - **The spelling rules, prefixes and compounds.** Each listed stressed verb, consonant cluster and

@@ -1,5 +1,5 @@
-// A program that uses the package. It prints an activity feed, tells one event in both voices, and
-// then tells a story in two tenses.
+// A program that uses the package. It prints an activity feed, tells one event in both voices and
+// another with an adverb, and then tells a story in two tenses.
 
 import verbphrase { Features, Subject }
 
@@ -25,6 +25,11 @@ fn print_event() {
   Console.print("{event.turn(:passive).clause()}.")
 }
 
+fn print_news() {
+  joined = verbphrase.build("join", :singular("Ann"), Features { tense: :past }).with_adverb("just")
+  Console.print("{joined.clause()}.")
+}
+
 fn print_story() {
   casual = Features { contractions: :everywhere }
   story = [
@@ -41,5 +46,6 @@ fn print_story() {
 fn main() {
   print_feed()
   print_event()
+  print_news()
   print_story()
 }
