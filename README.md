@@ -157,47 +157,66 @@ first row that fits:
 ## What's proved
 These hold for every verb, subject and combination of features. grammar/rules.stet and
 grammar/party_rules.stet state most of them, and proved.stet has those that span several calls.
-- `build` fails in just the cases above, and otherwise keeps the subject and the features that you
-  gave it. The verb is your first word in lower case, after any "to", and the rest are its
-  particles. If that word is split, as "login" is, its second part is the first particle, and only a
+
+None of them proves that a word is spelled correctly, or, apart from "do", that a phrase gets the
+right helping verbs. So in "has been sent", it's proved that the past participle comes last. That
+it's spelled "sent", and that the helpers are "has been", is only tested.
+
+**Verbs**
+- `build` fails in just the cases listed under Calls, and otherwise keeps the subject and the
+  features that you gave it. It doesn't check that a verb is English. It takes "can", "will", "do"
+  and "have" for main verbs, so "will go" gives "wills go".
+- The verb is your first word in lower case, after any "to", and the later words are its particles.
+  If the first word is split, as "login" is, its second part is the first particle, and only a
   hyphen is lost.
-- `text()` and `clause()` are exactly the chain of verbs, any subject, "not" and adverb, the
-  particles, and any object or "by" and doer. They're in the right order, with a space between each
-  two and the contractions that you asked for. Text that you give as `build`'s subject, or as a doer
-  or a target that's no pronoun, only loses the space around it.
-- The main verb is the last of the chain, in the form that the features and the subject call for,
-  and only its particles and any object or "by" and doer follow it. When "be" is the only verb, a
-  question's subject, a "not" and the adverb may come first.
-- `build` gives a listed verb its listed form, whatever the spelling rules say. "Be" has its own
-  table, which is proved to give "am", "was" and the rest when it's the main verb.
-- It gives "lie to" and "lie about" the past and participle "lied". No other verb's forms depend on
-  the words after it.
+- `build` gives a listed verb its listed form, whatever the spelling rules say. As the main verb,
+  "be" rightly gives "am", "was" and the rest.
+- "Lie to" and "lie about" have the past and participle "lied". No other verb's forms depend on the
+  words after it.
 - `Verb.with_past` keeps the two forms that you give it, apart from joining a combining accent to
-  its letter, and changes nothing else. It refuses every verb that `build` refuses with a
-  `VerbError`.
+  its letter, and changes nothing else.
 - `Verb.with_forms` keeps all five forms byte for byte, and a phrase shows the one that it calls
-  for, even after recasting. It refuses just the verbs and forms that `Verb.with_past` does.
+  for, even after recasting.
+- Those two calls refuse just "be", a form that isn't one word, and a verb for which `build` gives a
+  `VerbError`.
+
+**Phrases**
+- `text()` and `clause()` have the verbs, the particles, and any subject, "not", adverb, object or
+  "by" and doer, and nothing else. They're in the right order, with a space between each two, and
+  are contracted as you asked, by the rules in NOTES.md.
+- Text that you give as `build`'s subject only loses the space around it.
+- The main verb is the last verb, in the form that the features and the subject call for. Only its
+  particles and any object or "by" and doer follow it. When "be" is the only verb, a question's
+  subject, a "not" and the adverb may follow it too, as in "is she not always late".
 - No verb after the first changes with the subject.
 - A negative phrase adds one "not" or "n't", and any other phrase adds none. It follows the first
   verb, with only a question's subject between, and that verb is a helper or a form of "be".
 - A helping "do" is written exactly when a question or a negative has no other helper or form of
   "be". The one exception is a negative command, which always takes it: "do not be late".
-- The helping verbs are the same for every verb but "be".
+- Every verb but "be" gets the same helping verbs for the same subject and features.
 - Recasting changes the tense and keeps the verb, the subject, any doer, target and adverb, and
   every other feature. It only fails for a command, and recasting back restores any other phrase.
-- Building with a target and turning fail in just the cases above. The subject, the pronouns, the
-  reflexives and the object's place are as described there, so each party has one place in the
-  clause, apart from a command's "you". No "_" is left after the verb, unless that's a party's name
-  or the adverb.
-- If neither party is a pronoun, an active statement begins with its doer. A passive one begins with
-  its target, and ends with "by" and its doer.
+
+**Doers and targets**
+- Building with a target and turning fail in just the cases under "Who did what to whom". The
+  subject, the pronouns, the reflexives and the object's place are as described there. So the doer
+  and the target each have one place in the clause, apart from a command's "you".
+- A doer or a target that isn't a pronoun only loses the space around it. But I, you, he, she, it,
+  we and they count as pronouns in any capitals, even if you mean a name: the target "IT" gives "Ann
+  emailed it".
+- The mark "_" is never shown. Only a whole word is a mark, so "like _'s photo" has none, and gives
+  "Ann liked _'s photo Bo".
+- If neither the doer nor the target is a pronoun, an active statement begins with its doer. A
+  passive one begins with its target, and ends with "by" and its doer.
 - Turning changes the voice, and keeps the verb, the doer, the target, any adverb and every other
   feature. Asking for the voice that a phrase has changes nothing, and turning back always restores
-  it.
-- A phrase is built with no adverb. `with_adverb` fails just for a blank one, and otherwise keeps it
-  without the space around it, and changes nothing else. Its place is the one in the table above.
-- With an adverb, `text()` and `clause()` are what they are without one, byte for byte, with the
-  adverb and a space put in once, at either end or between two words.
+  the phrase.
+
+**Adverbs**
+- A new phrase has no adverb. `with_adverb` fails just for a blank one. Otherwise it keeps the
+  adverb, without the space around it, and changes nothing else.
+- The adverb is shown once, where the table above says. Taking it and its space out of `text()` or
+  `clause()` leaves exactly what the phrase gives without one.
 
 The proofs rely on Stet's own libraries to split, trim, join and lower the case of text. Two rules
 are checked when the package is built: each line of words/irregular.txt has three words or five, and
