@@ -69,14 +69,57 @@ pub spec fn has_reflexive_object(who: Parties) -> Bool {
     or are_both(who, "we", "us")
 }
 
+// The target as an owner, as in "Bo's", "her" and "her own".
+pub spec fn possessive_of(who: Parties) -> [u8] {
+  target = who.target
+  word = target.words().lower_ascii()
+  if word == "myself" or are_both(who, "i", "me") { return "my own" }
+  if word is "yourself" | "yourselves" or are_both(who, "you", "you") { return "your own" }
+  if word == "ourselves" or are_both(who, "we", "us") { return "our own" }
+  if word == "himself" { return "his own" }
+  if word == "herself" { return "her own" }
+  if word == "itself" { return "its own" }
+  if word == "themselves" { return "their own" }
+
+  if stands_for(target, "i", "me") { return "my" }
+  if stands_for(target, "you", "you") { return "your" }
+  if stands_for(target, "he", "him") { return "his" }
+  if stands_for(target, "she", "her") { return "her" }
+  if stands_for(target, "it", "it") { return "its" }
+  if stands_for(target, "we", "us") { return "our" }
+  if stands_for(target, "they", "them") { return "their" }
+
+  ends_in_s = target.words().ends_with("s") or target.words().ends_with("S")
+  target.words() + if target is :plural(_) and ends_in_s { "'" } else { "'s" }
+}
+
+pub spec fn is_mark(word: [u8]) -> Bool { word is "_" | "_'s" }
+
+// Says that a word has a "_" that touches no letter, digit or "_". An accent is part of the
+// character before it.
+pub spec fn has_lone_underscore(word: Str) -> Bool {
+  chars = word.char_list()
+    .filter(c => unicode.category(c) is not :nonspacing_mark | :spacing_mark | :enclosing_mark)
+
+  word.has('_') and any at, c in chars {
+    c == '_' and not is_in_name(chars.get(at - 1)) and not is_in_name(chars.get(at + 1))
+  }
+}
+
+spec fn is_in_name(neighbor: Char?) -> Bool {
+  neighbor is some(c) and (unicode.is_letter(c) or unicode.is_digit(c) or c == '_')
+}
+
 // The requests with a target that English has no phrase for.
 pub spec fn has_no_phrase(verb: Verb, who: Parties, features: Features) -> Bool {
   subject = subject_of(who, features.voice) else return true
+  later = unicode.words(verb.particles)
 
   who.target.words() == ""
     or (who.doer is some(doer) and (doer.words() == "" or is_reflexive(doer)))
-    or unicode.words(verb.particles).count(word => word == "_") > 1
-    or (features.voice == :passive and has_reflexive_object(who))
+    or later.count(word => is_mark(word)) > 1
+    or (any word in later { has_lone_underscore(word) and not is_mark(word) })
+    or (features.voice == :passive and (has_reflexive_object(who) or later.has("_'s")))
     or rules.has_no_phrase(verb, subject, features)
 }
 
@@ -91,12 +134,13 @@ spec fn is_split_by_pronoun(base: Str, later: [Str]) -> Bool {
 }
 
 // The words after the main verb, when it has one mark at most.
-pub spec fn tail(verb: Verb, who: Parties, voice: Voice) -> [Str] {
+pub spec fn tail(verb: Verb, who: Parties, voice: Voice) -> [[u8]] {
   later = unicode.words(verb.particles)
   agent = if who.doer is some(doer) { ["by", as_object(doer)] } else { [] }
-  if later.find("_") is some(at) {
+  if later.find_where(word => is_mark(word)) is some(at) {
     if voice == :passive { return later[..at] + later[at + 1..] + agent }
-    return later[..at] + [object_of(who)] + later[at + 1..]
+    filled = if later[at] == "_" { object_of(who) } else { possessive_of(who) }
+    return later[..at] + [filled] + later[at + 1..]
   }
 
   if voice == :passive { return later + agent }

@@ -1,5 +1,6 @@
 // Examples of phrases whose target owns something, as in "Ann liked Bo's photo".
 
+import unicode
 import verbphrase { Features, GrammarError, Subject, build, build_with_target }
 
 const ann: Subject = :singular("Ann")
@@ -44,3 +45,99 @@ test "a phrase with no target has no marks" {
   expect build("like _'s photo", :she, past).clause() == "she liked _'s photo"
   expect build("tag _, too", :she, past_passive).clause() == "she was tagged _, too"
 }
+
+test "each pronoun has its possessive, however it's given" {
+  (pronoun, capitalized, object, owner) = each(
+    (Subject.i, "I", "me", "my"),
+    (Subject.you, "YOU", "you", "your"),
+    (Subject.he, "He", "him", "his"),
+    (Subject.she, "She", "her", "her"),
+    (Subject.it, "It", "it", "its"),
+    (Subject.we, "We", "us", "our"),
+    (Subject.they, "They", "them", "their"),
+  )
+  target = each(pronoun, Subject.singular(capitalized), Subject.plural(" {object} "))
+  expect clause("pick up _'s box", ann, target) == "Ann picked up {owner} box"
+
+  own = if pronoun is :i | :you | :we { " own" } else { "" }
+  expect clause("pick up _'s box", pronoun, target).ends_with(" picked up {owner}{own} box")
+}
+
+test "each reflexive has its possessive, in lower case" {
+  (reflexive, owner) = each(
+    ("myself", "my"),
+    ("Yourself", "your"),
+    ("yourselves", "your"),
+    ("HIMSELF", "his"),
+    ("herself", "her"),
+    ("itSelf", "its"),
+    ("ourselves", "our"),
+    ("themselves", "their"),
+  )
+  target = each(Subject.singular(reflexive), Subject.plural(" {reflexive} "))
+  expect clause("like _'s photo", ann, target) == "Ann liked {owner} own photo"
+}
+
+test "only a plural that ends in \"s\" or \"S\" takes a bare apostrophe" {
+  (target, owner) = each(
+    (Subject.plural(" the ADMINS\n"), "the ADMINS'"),
+    (Subject.plural("US"), "US'"),
+    (Subject.singular("US"), "US's"),
+    (Subject.plural("the children"), "the children's"),
+    (Subject.singular("Her"), "Her's"),
+    (Subject.singular("_"), "_'s"),
+  )
+  expect clause("like _'s", ann, target) == "Ann liked {owner}"
+}
+
+// The parts that a generated verb's later words are made of.
+table Piece    | text: Str   | is_in_name: Bool {
+  underscore   | "_"         | true
+  letter       | "x"         | true
+  accented     | "é"         | true
+  with_accent  | "e\u{301}"  | true
+  digit        | "7"         | true
+  arabic_digit | "٧"         | true
+  space        | " "         | false
+  wide_space   | "\u{a0}"    | false
+  possessive   | "'s"        | false
+  capital      | "'S"        | false
+  curly        | "’s"        | false
+  comma        | ","         | false
+  hyphen       | "-"         | false
+  heart        | "❤\u{fe0f}" | false
+}
+
+// Every "_" that a reader would take for a blank has to be filled in, or else refused.
+fn expect_no_blank_is_shown(pieces: [Piece]) {
+  // The "s" of a possessive is a letter, for a "_" that comes after it.
+  ends_in_name = pieces.map(piece => piece.is_in_name or piece is :possessive | :capital | :curly)
+  var blanks = 0
+  for at, piece in pieces {
+    touches = (ends_in_name.get(at - 1) else false) or (pieces.get(at + 1)?.is_in_name else false)
+    if piece == :underscore and not touches { blanks += 1 }
+  }
+
+  later = pieces.map(piece => piece.text).join("")
+  words = unicode.words(later)
+  marks = words.count(word => word is "_" | "_'s")
+  if marks > 1 or blanks > marks {
+    expect clause("tag {later}", ann, bo, each(past, past_passive)) fails GrammarError(_)
+    return
+  }
+
+  filled =
+    words.map(word => if word is "_" | "_'s" { " Bo{word.trim_prefix("_")}" } else { " {word}" })
+  expect clause("tag {later}", ann, bo)
+    == "Ann tagged{filled.join("")}{if marks == 0 { " Bo" } else { "" }}"
+}
+
+test "whatever is on each side of a \"_\", it's filled in, refused or part of a word" {
+  for before in Piece.all {
+    for after in Piece.all {
+      for last in Piece.all { expect_no_blank_is_shown([before, :underscore, after, last]) }
+    }
+  }
+}
+
+test "no generated verb shows a blank" (pieces: List<Piece>) { expect_no_blank_is_shown(pieces) }

@@ -157,7 +157,7 @@ test "the object replaces a mark, and a passive drops it" {
 
 test "only a whole word of the verb is a mark" {
   blank = Subject.singular("_")
-  expect clause("give _ a_b __ _,", ann, :he) == "Ann gives him a_b __ _,"
+  expect clause("give _ a_b __ _x", ann, :he) == "Ann gives him a_b __ _x"
   expect clause("add _ to it", blank, blank) == "_ adds _ to it"
   expect clause("add _ to it", blank, blank, passive) == "_ is added to it by _"
 }
