@@ -14,7 +14,7 @@
    "be", or in a negative command, as in "do not be late". That's the one departure from SPEC.md.
 4. Unless I give my own, a listed form always beats the spelling rules.
 5. My verb is the last in the chain, and its particles stay behind it, in their order. Only the
-   object may stand between them, or after "be" a question's subject, a "not" and the adverb.
+   target may stand between them, or after "be" a question's subject, a "not" and the adverb.
 6. Recasting a phrase changes its tense and nothing else, and recasting it back restores it.
 7. I'm told when English has no such phrase, and every other request gets its phrase.
 8. A form that I give is the form that the phrase shows, letter for letter. An accent that's
@@ -22,7 +22,7 @@
 9. Turning a phrase never changes who did what to whom, or any other feature, and turning it back
    restores it.
 10. The clause shows my doer and my target once each, except for a command's "you", and never shows
-    the mark.
+    a mark.
 11. The phrase shows my adverb once, as I wrote it, apart from the space around it.
 12. Taking the adverb out leaves just the words that the phrase has without one, in the same order.
 
@@ -48,8 +48,9 @@
   adverb doesn't count as a later word, so it's "she is already" too.
 - Contractions use the ASCII apostrophe.
 - Recasting starts from a `Phrase`, since text alone is ambiguous: "put" is present or past.
-- A mark is a whole word, so "_," and "__" are ordinary words. So is a "_" in a doer, a target or
-  an adverb.
+- A "_" in a doer, a target or an adverb is neither a mark nor stray.
+- A letter or a digit of any script keeps a "_" from being stray, and an accent counts as part of
+  the character before it. "_'S" and "_'s," aren't marks, so they're refused.
 - A plural "you" as both parties gives "yourself". For "yourselves", I give that as the target.
 - A reflexive that I give as the target isn't checked against the doer: "Ann hurt themselves". It
   has no passive even when there's no doer.

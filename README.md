@@ -124,12 +124,21 @@ just "log in", "log on", "sign in" or "check in". Capitals don't matter, and "lo
 
 The words can't always settle the place. "Turn on" gives "Ann turned on it", which is right for a
 rival and wrong for a lamp, so write "turn _ on" for "Ann turned it on". Likewise "run up" gives
-"ran it up", so write "run up _" for a hill. In a phrase with no target, "_" is an ordinary word.
+"ran it up", so write "run up _" for a hill.
+
+**An owner's place** is marked by a word "_'s", so "like _'s photo" gives "Ann liked Bo's photo". A
+pronoun becomes my, your, his, her, its, our or their. Where the object would be reflexive, "own"
+follows, and both are in lower case: "we liked our own photo". Other text takes "'s", or just "'" if
+it's plural and ends in "s" or "S": "James's", "the admins'".
+
+Any other "_" has to touch a letter, a digit or another "_", as in "my_file" and "__". Otherwise
+it's stray, as in "tag _, too", or in "_’s" with a curly apostrophe. A phrase with no target has no
+marks, and shows every "_" as you wrote it.
 
 Building or turning fails with a `GrammarError` for a blank doer or target, a verb with more than
-one mark, an active with no doer, a reflexive doer, or the passive of a phrase whose object would be
-reflexive. It also fails wherever `build` would for that subject. A phrase with no target can't be
-turned into the other voice.
+one mark or with a stray "_", an active with no doer, a reflexive doer, or the passive of a phrase
+that has "_'s" or whose object would be reflexive. It also fails wherever `build` would for that
+subject. A phrase with no target can't be turned into the other voice.
 
 ## Adverbs
 Any phrase can carry one adverb, with or without a target:
@@ -199,13 +208,12 @@ it's spelled "sent", and that the helpers are "has been", is only tested.
 
 **Doers and targets**
 - Building with a target and turning fail in just the cases under "Who did what to whom". The
-  subject, the pronouns, the reflexives and the object's place are as described there. So the doer
-  and the target each have one place in the clause, apart from a command's "you".
+  subject, the pronouns, the reflexives, the possessives and the target's place are as described
+  there. So the doer and the target each have one place in the clause, apart from a command's "you".
 - A doer or a target that isn't a pronoun only loses the space around it. But I, you, he, she, it,
   we and they count as pronouns in any capitals, even if you mean a name: the target "IT" gives "Ann
   emailed it".
-- The mark "_" is never shown. Only a whole word is a mark, so "like _'s photo" has none, and gives
-  "Ann liked _'s photo Bo".
+- None of the verb's later words is shown if it's a mark or has a stray "_".
 - If neither the doer nor the target is a pronoun, an active statement begins with its doer. A
   passive one begins with its target, and ends with "by" and its doer.
 - Turning changes the voice, and keeps the verb, the doer, the target, any adverb and every other

@@ -5,7 +5,7 @@ import ./grammar/chain
 import ./grammar/party_rules
 import ./grammar/rules
 import ./grammar/subject as subjects { Agreement }
-import ./verbphrase { Features, Forms, Phrase, Subject, Tense, Verb, Voice }
+import ./verbphrase { Features, Forms, Parties, Phrase, Subject, Tense, Verb, Voice }
 import ./words/forms
 import ./words/verb as verbs
 
@@ -96,6 +96,21 @@ pub fn turn_and_back(phrase: Phrase, voice: Voice) -> Phrase {
   claim if phrase.turn(voice) returns _ { succeeds and result == phrase }
 
   phrase.turn(voice).turn(phrase.features.voice)
+}
+
+// A reader never meets a mark or any other blank, unless it's in a party's own name.
+pub proof fn no_blank_is_shown(phrase: Phrase, who: Parties) {
+  require phrase.parties == who
+
+  claim every word in party_rules.tail(phrase.verb, who, phrase.features.voice) {
+    word == party_rules.object_of(who)
+      or word == party_rules.possessive_of(who)
+      or (who.doer is some(doer) and word == party_rules.as_object(doer))
+      or word == "by"
+      or any own in unicode.words(phrase.verb.particles) {
+        word == own and not party_rules.is_mark(own) and not party_rules.has_lone_underscore(own)
+      }
+  }
 }
 
 proof fn a_statement_begins_with_its_subject(phrase: Phrase) {

@@ -45,6 +45,8 @@ pub table GrammarError | message: Str {
   several_marks        | "the verb has more than one \"_\""
   no_target            | "a phrase with no target can't change its voice"
   blank_adverb         | "the adverb is blank"
+  stray_underscore     | "the verb has a \"_\" that's neither a mark nor part of a word"
+  possessive_passive   | "a phrase with the mark \"_'s\" has no passive"
 }
 
 pub GrammarError is Shown {
@@ -107,7 +109,8 @@ pub fn Phrase.new(
 
 // Builds the phrase that says who did what to whom, as in "Ann picked me up" or "I was picked up by
 // Ann". The voice decides which of them is the subject. A passive may have `none` as its doer.
-// A word "_" marks the object's place, as in "add _ to the team".
+// A word "_" marks the object's place, as in "add _ to the team", and "_'s" makes the target an
+// owner, as in "like _'s photo".
 pub fn build_with_target(
   verb: Str,
   doer: Subject?,
@@ -160,9 +163,13 @@ pub fn Phrase.with_target(
 fn parties_refusal(verb: Verb, parties: Parties, voice: Voice) -> GrammarError? {
   if parties.doer is some(doer) and doer.words().is_empty() { return :blank_doer }
   if parties.target.words().is_empty() { return :blank_target }
-  if tail.count_marks(verb) > 1 { return :several_marks }
+
+  later = unicode.words(verb.particles)
+  if tail.count_marks(later) > 1 { return :several_marks }
   if parties.doer is some(doer) and party.is_reflexive(doer) { return :reflexive_doer }
   if voice == :passive and parties.has_reflexive_object() { return :reflexive_passive }
+  if tail.has_stray_underscore(later) { return :stray_underscore }
+  if voice == :passive and tail.has_possessive_mark(later) { return :possessive_passive }
   none
 }
 
@@ -272,7 +279,7 @@ fn Phrase.words(self, shows_subject: Bool) -> List<Text> {
     == rules.in_order(spelled, @verb, @tail(), @adverb, @subject, @features, shows_subject)
 
   if @parties is some(parties) {
-    after = tail.words(@verb, parties, @features.voice).join(" ")
+    after = tail.text(@verb, parties, @features.voice)
     return wording.words(@verb, after, @adverb, @subject, @features, shows_subject)
   }
 

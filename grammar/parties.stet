@@ -7,18 +7,25 @@ import ./subject { Subject }
 // Both are kept as the caller gave them, so that "You" has its capital whenever it's the subject.
 pub data Parties { doer: Subject?, target: Subject }
 
-table Pronoun | object: Str {
-  i           | "me"
-  you         | "you"
-  he          | "him"
-  she         | "her"
-  it          | "it"
-  we          | "us"
-  they        | "them"
+table Pronoun | object: Str | possessive: Str {
+  i           | "me"        | "my"
+  you         | "you"       | "your"
+  he          | "him"       | "his"
+  she         | "her"       | "her"
+  it          | "it"        | "its"
+  we          | "us"        | "our"
+  they        | "them"      | "their"
 }
 
-const reflexives = [
-  "myself", "yourself", "yourselves", "himself", "herself", "itself", "ourselves", "themselves",
+const reflexives: List<(Text, Pronoun)> = [
+  ("myself", :i),
+  ("yourself", :you),
+  ("yourselves", :you),
+  ("himself", :he),
+  ("herself", :she),
+  ("itself", :it),
+  ("ourselves", :we),
+  ("themselves", :they),
 ]
 
 // There's none for an active with no doer.
@@ -36,6 +43,19 @@ pub fn Parties.object(self) -> Str {
   claim result == party_rules.object_of(self)
 
   @same_person() else as_object(@target)
+}
+
+// The target as an owner, as in "Bo's", "her" and "her own".
+pub fn Parties.possessive(self) -> Text {
+  claim result == party_rules.possessive_of(self)
+
+  if (pronoun_of(@target) else reflexive_of(@target)) is some(pronoun) {
+    return pronoun.possessive + if @has_reflexive_object() { " own" } else { "" }
+  }
+
+  name = @target.words()
+  ends_in_s = name.ends_with("s") or name.ends_with("S")
+  name + if @target is :plural(_) and ends_in_s { "'" } else { "'s" }
 }
 
 // A reflexive counts as a pronoun here.
@@ -65,7 +85,12 @@ fn Parties.same_person(self) -> Str? {
 pub fn is_reflexive(party: Subject) -> Bool {
   claim result == party_rules.is_reflexive(party)
 
-  reflexives.any(word => party.words().equals_no_case_ascii(word))
+  reflexive_of(party) is not none
+}
+
+// The pronoun that a reflexive goes with.
+fn reflexive_of(party: Subject) -> Pronoun? {
+  reflexives.first_where(((word, _)) => party.words().equals_no_case_ascii(word))?.1
 }
 
 // A party as it's written as an object, or after "by".

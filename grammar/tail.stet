@@ -6,24 +6,56 @@ import ./features { Voice }
 import ./parties { Parties }
 import ./party_rules
 
-// A word of the verb that stands for its object, as in "add _ to the team".
-const mark = "_"
+// The words of a verb that stand for its target, as in "add _ to the team" and "like _'s photo".
+const object_mark = "_"
+const possessive_mark = "_'s"
 
-pub fn count_marks(verb: Verb) -> Int { unicode.words(verb.particles).count(word => word == mark) }
+fn is_mark(word: Str) -> Bool { word == object_mark or word == possessive_mark }
 
-// Returns the verb's later words, along with the object or else any "by" and doer.
-pub fn words(verb: Verb, who: Parties, voice: Voice) -> List<Str> {
-  claim result == party_rules.tail(verb, who, voice)
+pub fn count_marks(later: [Str]) -> Int { later.count(word => is_mark(word)) }
 
-  // Only a party that's called "_" can put that word in a phrase.
-  claim if count_marks(verb) <= 1 and result.has("_") {
-    who.target.words() == "_" or (who.doer is some(doer) and doer.words() == "_")
+pub fn has_possessive_mark(later: [Str]) -> Bool { later.has(possessive_mark) }
+
+// Says that a "_" would be shown as a blank, as in "tag _, too" but not "open my_file".
+pub fn has_stray_underscore(later: [Str]) -> Bool {
+  later.any(word => not is_mark(word) and has_lone_underscore(word))
+}
+
+fn has_lone_underscore(word: Str) -> Bool {
+  claim result == party_rules.has_lone_underscore(word)
+
+  if not word.has('_') { return false }
+
+  // An accent is part of the character before it.
+  chars = word.char_list()
+    .filter(c => unicode.category(c) is not :nonspacing_mark | :spacing_mark | :enclosing_mark)
+  for at, c in chars {
+    if c == '_'
+        and not joins_underscore(chars.get(at - 1))
+        and not joins_underscore(chars.get(at + 1)) {
+      return true
+    }
   }
 
-  var tail = unicode.words(verb.particles)
-  marked = tail.find(mark)
-  if marked is some(at) { _ = tail.remove(at) }
+  false
+}
 
+fn joins_underscore(neighbor: Char?) -> Bool {
+  neighbor is some(c) and (c == '_' or unicode.is_letter(c) or unicode.is_digit(c))
+}
+
+// Returns the verb's later words, along with the target or else any "by" and doer.
+pub fn text(verb: Verb, who: Parties, voice: Voice) -> Text {
+  claim result == party_rules.tail(verb, who, voice).join(" ")
+
+  var tail = unicode.words(verb.particles)
+  marked = tail.find_where(word => is_mark(word))
+  if voice == :active and marked is some(at) and tail[at] == possessive_mark {
+    owner = who.possessive()
+    return (tail[..at] + [owner[..]] + tail[at + 1..]).join(" ")
+  }
+
+  if marked is some(at) { _ = tail.remove(at) }
   if voice == :active {
     tail.insert(marked else usual_place(verb, tail, who), who.object())
   } else if who.doer is some(doer) {
@@ -31,7 +63,7 @@ pub fn words(verb: Verb, who: Parties, voice: Voice) -> List<Str> {
     tail.push(parties.as_object(doer))
   }
 
-  tail
+  tail.join(" ")
 }
 
 // How many of the verb's later words come before the object, if it has no mark.

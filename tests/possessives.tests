@@ -22,8 +22,8 @@ test "the target's possessive replaces \"_'s\", and the phrase has no passive" {
   )
   liked = build_with_target("like _'s photo", ann, target, past)
   expect liked.clause() == "Ann liked {owner} photo" and liked.text() == "liked {owner} photo"
-  expect liked.turn(:passive) fails GrammarError(_)
-  expect clause("like _'s photo", ann, target, past_passive) fails GrammarError(_)
+  expect liked.turn(:passive) fails GrammarError.possessive_passive
+  expect clause("like _'s photo", ann, target, past_passive) fails GrammarError.possessive_passive
 }
 
 test "a possessive has \"own\" where the object would be reflexive" {
@@ -33,7 +33,7 @@ test "a possessive has \"own\" where the object would be reflexive" {
 }
 
 test "a \"_\" that's neither a mark nor part of a word is refused" {
-  expect clause(each("tag _, too", "mention (_)"), ann, bo) fails GrammarError(_)
+  expect clause(each("tag _, too", "mention (_)"), ann, bo) fails GrammarError.stray_underscore
   expect clause("add _ to my_list", ann, bo) == "Ann added Bo to my_list"
 }
 
@@ -122,7 +122,8 @@ fn expect_no_blank_is_shown(pieces: [Piece]) {
   words = unicode.words(later)
   marks = words.count(word => word is "_" | "_'s")
   if marks > 1 or blanks > marks {
-    expect clause("tag {later}", ann, bo, each(past, past_passive)) fails GrammarError(_)
+    expect clause("tag {later}", ann, bo) fails GrammarError(_)
+    expect clause("tag {later}", ann, bo, past_passive) fails GrammarError(_)
     return
   }
 

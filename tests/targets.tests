@@ -101,6 +101,9 @@ test "a refusal says what's wrong" {
   expect "{GrammarError.reflexive_passive}" == "a phrase with a reflexive object has no passive"
   expect "{GrammarError.several_marks}" == "the verb has more than one \"_\""
   expect "{GrammarError.no_target}" == "a phrase with no target can't change its voice"
+  expect "{GrammarError.stray_underscore}"
+    == "the verb has a \"_\" that's neither a mark nor part of a word"
+  expect "{GrammarError.possessive_passive}" == "a phrase with the mark \"_'s\" has no passive"
 }
 
 test "I, you and we are reflexive with themselves, however each is given" {
