@@ -94,3 +94,26 @@ test "a phrase with no target only has the voice that it was built in" {
   expect sent.turn(:passive) == sent
   expect sent.turn(:active) fails GrammarError.no_target
 }
+
+const telling = "tell _ that the file was deleted"
+const bo: Subject = :singular("Bo")
+
+test "a doer comes before a \"that\" that follows the mark" {
+  told = build_with_target(telling, ann, bo, past)
+  expect told.turn(:passive).clause() == "Bo was told by Ann that the file was deleted"
+  expect told.turn(:passive).turn(:active).clause() == "Ann told Bo that the file was deleted"
+
+  passive = Features { ..past, voice: :passive }
+  expect build_with_target(telling, :she, :i, Features { ..passive, is_question: true }).clause()
+    == "was I told by her that the file was deleted"
+  expect build_with_target(telling, none, bo, passive).clause()
+    == "Bo was told that the file was deleted"
+}
+
+test "only the word after the mark decides that, even where it reads badly" {
+  (verb, passive) = each(
+    ("give _ that book", "Bo was given by Ann that book"),
+    ("send _ a song", "Bo was sent a song by Ann"),
+  )
+  expect build_with_target(verb, ann, bo, past).turn(:passive).clause() == passive
+}
