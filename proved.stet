@@ -127,7 +127,7 @@ proof fn ends_with_last_two(before: [Str], a: Str, b: Str) {
 
 proof fn a_passive_ends_with_its_doer(phrase: Phrase, doer: Subject) {
   require phrase.parties is some(parties) and parties.doer == doer
-  require phrase.features.voice == :passive
+  require phrase.features.voice == :passive and party_rules.that_clause(phrase.verb) is none
 
   claim phrase.clause().ends_with(" by " + party_rules.as_object(doer))
 
@@ -139,6 +139,18 @@ proof fn a_passive_ends_with_its_doer(phrase: Phrase, doer: Subject) {
   }
 }
 
+// Put after "that the file was deleted", a doer would be blamed for deleting it.
+pub proof fn a_doer_comes_before_a_that_clause(phrase: Phrase, doer: Subject) {
+  require phrase.parties is some(parties) and parties.doer == doer
+  require phrase.features.voice == :passive
+
+  claim if party_rules.that_clause(phrase.verb) is some(said) {
+    phrase.clause().ends_with(" by " + party_rules.as_object(doer) + " " + said.join(" "))
+  }
+
+  a_phrase_ends_with_its_verb(phrase)
+}
+
 // A reader tells who did what by where each name stands, so the two must never change places.
 pub proof fn names_keep_their_parts(phrase: Phrase, doer: Subject, target: Subject) {
   require phrase.parties is some(parties) and parties.doer == doer and parties.target == target
@@ -148,12 +160,21 @@ pub proof fn names_keep_their_parts(phrase: Phrase, doer: Subject, target: Subje
   claim if phrase.features.voice == :active {
     phrase.clause().starts_with(doer.words() + " ")
   } else {
+    after = if party_rules.that_clause(phrase.verb) is some(said) {
+      " " + said.join(" ")
+    } else {
+      ""
+    }
+
     phrase.clause().starts_with(target.words() + " ")
-      and phrase.clause().ends_with(" by " + doer.words())
+      and phrase.clause().ends_with(" by " + doer.words() + after)
   }
 
   a_statement_begins_with_its_subject(phrase)
-  if phrase.features.voice == :passive { a_passive_ends_with_its_doer(phrase, doer) }
+  if phrase.features.voice == :passive {
+    a_doer_comes_before_a_that_clause(phrase, doer)
+    if party_rules.that_clause(phrase.verb) is none { a_passive_ends_with_its_doer(phrase, doer) }
+  }
 }
 
 // Says that a text is another one with whole words put in at one place, and no other change.

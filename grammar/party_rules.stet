@@ -133,11 +133,19 @@ spec fn is_split_by_pronoun(base: Str, later: [Str]) -> Bool {
     or (particle == "on" and verb == "log")
 }
 
+// The verb's words after its mark, if the first of them is "that".
+pub spec fn that_clause(verb: Verb) -> [Str]? {
+  later = unicode.words(verb.particles)
+  at = later.find_where(word => is_mark(word)) else return none
+  if at + 1 < later.size and later[at + 1].lower_ascii() == "that" { later[at + 1..] } else { none }
+}
+
 // The words after the main verb, when it has one mark at most.
 pub spec fn tail(verb: Verb, who: Parties, voice: Voice) -> [[u8]] {
   later = unicode.words(verb.particles)
   agent = if who.doer is some(doer) { ["by", as_object(doer)] } else { [] }
   if later.find_where(word => is_mark(word)) is some(at) {
+    if voice == :passive and that_clause(verb) is some(said) { return later[..at] + agent + said }
     if voice == :passive { return later[..at] + later[at + 1..] + agent }
     filled = if later[at] == "_" { object_of(who) } else { possessive_of(who) }
     return later[..at] + [filled] + later[at + 1..]

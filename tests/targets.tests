@@ -219,7 +219,7 @@ test "the capitals of a verb with given forms don't move its object" {
   expect Phrase.with_target(log_in, ann, :he).clause() == "Ann LOGS him in"
 }
 
-type Later = up | on | today | mark | not_quite_a_mark
+type Later = up | on | that | today | mark | not_quite_a_mark
 
 test "the clause has each party once, and all of the verb's words but the mark" (
   later: List<Later>,

@@ -117,3 +117,27 @@ test "only the word after the mark decides that, even where it reads badly" {
   )
   expect build_with_target(verb, ann, bo, past).turn(:passive).clause() == passive
 }
+
+table Word   | text: Str {
+  that       | "that"
+  capitals   | "tHAT"
+  contracted | "that's"
+  with_comma | "that,"
+  by         | "by"
+  news       | "news"
+}
+
+fn spaced(words: [Word]) -> Text { words.map(word => " {word.text}").join("") }
+
+test "a doer goes last, unless the word straight after the mark is \"that\"" (
+  before: List<Word>,
+  after: List<Word>,
+) {
+  (start, end) = (spaced(before), spaced(after))
+  last = "Bo was told{start}{end} by Ann"
+  expect both_ways(build_with_target("tell{start}{end}", ann, bo, past)).1 == last
+
+  passive = if after is [:that | :capitals, ..] { "Bo was told{start} by Ann{end}" } else { last }
+  expect both_ways(build_with_target("tell{start} _{end}", ann, bo, past))
+    == ("Ann told{start} Bo{end}", passive)
+}
