@@ -14,7 +14,8 @@
    "be", or in a negative command, as in "do not be late". That's the one departure from SPEC.md.
 4. Unless I give my own, a listed form always beats the spelling rules.
 5. My verb is the last in the chain, and its particles stay behind it, in their order. Only the
-   target may stand between them, or after "be" a question's subject, a "not" and the adverb.
+   target, or "by" and the doer before a "that", may stand between them, or after "be" a question's
+   subject, a "not" and the adverb.
 6. Recasting a phrase changes its tense and nothing else, and recasting it back restores it.
 7. I'm told when English has no such phrase, and every other request gets its phrase.
 8. A form that I give is the form that the phrase shows, letter for letter. An accent that's
@@ -51,6 +52,7 @@
 - A "_" in a doer, a target or an adverb is neither a mark nor stray.
 - A letter or a digit of any script keeps a "_" from being stray, and an accent counts as part of
   the character before it. "_'S" and "_'s," aren't marks, so they're refused.
+- Only the whole word "that" brings the doer forward, so "that's" and "that," don't.
 - A plural "you" as both parties gives "yourself". For "yourselves", I give that as the target.
 - A reflexive that I give as the target isn't checked against the doer: "Ann hurt themselves". It
   has no passive even when there's no doer.

@@ -103,9 +103,8 @@ Console.print(event.turn(:passive).text())  // were picked up by Ann
 ```
 
 A doer and a target are given as subjects are. In the active, the doer is the subject and the target
-is the object. In the passive, the target is the subject, and the phrase ends with "by" and the
-doer, if there is one. Agreement, questions, negatives, contractions and commands go by that
-subject.
+is the object. In the passive, the target is the subject, and "by" and the doer follow the verb, if
+there is a doer. Agreement, questions, negatives, contractions and commands go by that subject.
 
 **Pronouns** are me, you, him, her, it, us and them as an object or after "by". One that's given as
 text counts as that pronoun, so `:singular("You")` gives "Ann tagged you" and "You were tagged by
@@ -125,6 +124,11 @@ just "log in", "log on", "sign in" or "check in". Capitals don't matter, and "lo
 The words can't always settle the place. "Turn on" gives "Ann turned on it", which is right for a
 rival and wrong for a lamp, so write "turn _ on" for "Ann turned it on". Likewise "run up" gives
 "ran it up", so write "run up _" for a hill.
+
+**The doer's place** in a passive is last. But if the word straight after the mark is "that", in any
+capitals, "by" and the doer take the mark's place: "Bo was told by Ann that the file was deleted".
+The words can't always settle this either. "Give _ that book" gives "Bo was given by Ann that book",
+and "send _ a song" gives "Bo was sent a song by Ann", as if she had written it.
 
 **An owner's place** is marked by a word "_'s", so "like _'s photo" gives "Ann liked Bo's photo". A
 pronoun becomes my, your, his, her, its, our or their. Where the object would be reflexive, "own"
@@ -215,7 +219,8 @@ it's spelled "sent", and that the helpers are "has been", is only tested.
   emailed it".
 - None of the verb's later words is shown if it's a mark or has a stray "_".
 - If neither the doer nor the target is a pronoun, an active statement begins with its doer. A
-  passive one begins with its target, and ends with "by" and its doer.
+  passive one begins with its target, and ends with "by" and its doer, followed only by the verb's
+  words from a "that" that's straight after the mark.
 - Turning changes the voice, and keeps the verb, the doer, the target, any adverb and every other
   feature. Asking for the voice that a phrase has changes nothing, and turning back always restores
   the phrase.

@@ -139,6 +139,14 @@ proof fn a_passive_ends_with_its_doer(phrase: Phrase, doer: Subject) {
   }
 }
 
+proof fn ends_with_two_and_more(before: [[u8]], a: [u8], b: [u8], after: [[u8]]) {
+  require after.size > 0
+
+  spec joined = (before + [a, b] + after).join(" ")
+  spec ending = a + " " + b + " " + after.join(" ")
+  claim joined == ending or joined.ends_with(" " + ending)
+}
+
 // Put after "that the file was deleted", a doer would be blamed for deleting it.
 pub proof fn a_doer_comes_before_a_that_clause(phrase: Phrase, doer: Subject) {
   require phrase.parties is some(parties) and parties.doer == doer
@@ -149,6 +157,12 @@ pub proof fn a_doer_comes_before_a_that_clause(phrase: Phrase, doer: Subject) {
   }
 
   a_phrase_ends_with_its_verb(phrase)
+  if phrase.parties is some(parties) and party_rules.that_clause(phrase.verb) is some(said) {
+    words = party_rules.tail(phrase.verb, parties, :passive)
+    before = words[..words.size - said.size - 2]
+    prove words == before + ["by", party_rules.as_object(doer)] + said
+    ends_with_two_and_more(before, "by", party_rules.as_object(doer), said)
+  }
 }
 
 // A reader tells who did what by where each name stands, so the two must never change places.

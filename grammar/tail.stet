@@ -59,11 +59,22 @@ pub fn text(verb: Verb, who: Parties, voice: Voice) -> Text {
   if voice == :active {
     tail.insert(marked else usual_place(verb, tail, who), who.object())
   } else if who.doer is some(doer) {
-    tail.push("by")
-    tail.push(parties.as_object(doer))
+    at = doer_place(tail, marked)
+    tail.insert(at, "by")
+    tail.insert(at + 1, parties.as_object(doer))
   }
 
   tail.join(" ")
+}
+
+// How many of the verb's later words come before "by", once any mark is taken out. After "that the
+// file was deleted", the doer would seem to have deleted it.
+fn doer_place(later: [Str], marked: Int?) -> Int {
+  if marked is some(at) and later.get(at) is some(next) and next.equals_no_case_ascii("that") {
+    return at
+  }
+
+  later.size
 }
 
 // How many of the verb's later words come before the object, if it has no mark.
