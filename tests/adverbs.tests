@@ -6,6 +6,7 @@ const ann: Subject = :singular("Ann")
 const past = Features { tense: :past }
 const perfect = Features { aspect: :perfect }
 const question = Features { is_question: true }
+const negative = Features { is_negative: true }
 const contracted = Features { contractions: :everywhere }
 const command = Features { mood: :imperative }
 const subjunctive = Features { mood: :subjunctive }
@@ -80,10 +81,49 @@ test "an adverb never parts \"not\" from its verb" {
     ("be late", Subject.you, command, "do not always be late", "don't always be late"),
     ("go", Subject.she, subjunctive, "she should not always go", "she shouldn't always go"),
   )
-  negative = Features { ..features, is_negative: true }
-  expect clause(verb, subject, "always", negative) == in_full
-  expect clause(verb, subject, "always", Features { ..negative, contractions: :everywhere })
-    == short
+  denied = Features { ..features, is_negative: true }
+  expect clause(verb, subject, "always", denied) == in_full
+  expect clause(verb, subject, "always", Features { ..denied, contractions: :everywhere }) == short
+}
+
+test "\"still\" and \"probably\" come before a negative statement's first verb" {
+  features = Features { ..negative, aspect: :perfect, voice: :passive, contractions: :negatives }
+  shipped = build("ship", :singular("your order"), features).with_adverb("still")
+  expect shipped.clause() == "your order still hasn't been shipped"
+  expect shipped.text() == "still hasn't been shipped"
+
+  came = build("come", :she, Features { ..negative, tense: :past }).with_adverb("Probably")
+  expect came.clause() == "she Probably did not come"
+  expect came.recast(:future).clause() == "she Probably will not come"
+
+  expect clause("be ready", :they, "still", Features { ..negative, contractions: :everywhere })
+    == "they still aren't ready"
+}
+
+test "\"still\" doesn't part \"I'm not\", with or without the subject" {
+  features = Features { ..negative, aspect: :progressive }
+  expect clause("wait", :i, "still", features) == "I still am not waiting"
+
+  waiting =
+    build("wait", :i, Features { ..features, contractions: :everywhere }).with_adverb("still")
+  expect waiting.clause() == "I'm not still waiting" and waiting.text() == "am not still waiting"
+}
+
+test "no other phrase or adverb is placed that way" {
+  progressive = Features { aspect: :progressive }
+  expect clause("wait", :she, "still", progressive) == "she is still waiting"
+  expect clause("wait", :she, "still", Features {
+    ..progressive,
+    is_negative: true,
+    is_question: true,
+  }) == "is she not still waiting"
+
+  expect clause("wait", :you, "still", Features { ..command, is_negative: true })
+    == "do not still wait"
+
+  adverb = each("always", "most probably", "still,")
+  expect clause("wait", :she, adverb, Features { ..negative, tense: :past })
+    == "she did not {adverb} wait"
 }
 
 test "an adverb keeps its capitals, beside a caller's own forms" {
