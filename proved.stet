@@ -215,7 +215,7 @@ proof fn an_adverb_changes_no_word(phrase: Phrase, tail: [u8], adverb: Text, sho
 
   claim is_with(longer.join(" "), plain.join(" "), adverb)
 
-  at = if rules.has_adverb_first(verbs, phrase.verb, phrase.features) {
+  at = if rules.has_adverb_first(verbs, phrase.verb, adverb, phrase.features) {
     if shows_subject { 1 } else { 0 }
   } else {
     plain.size - (verbs.size - 1) - (if tail == "" { 0 } else { 1 })

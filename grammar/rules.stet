@@ -85,12 +85,18 @@ pub spec fn has_no_tense(features: Features) -> Bool {
 
 // Says that an adverb goes just before the first verb. Otherwise it follows that verb, a question's
 // subject and any "not".
-pub spec fn has_adverb_first(verbs: [Text], verb: Verb, features: Features) -> Bool {
+pub spec fn has_adverb_first(verbs: [Text], verb: Verb, adverb: Text?, features: Features) -> Bool {
   first = verbs.first() else return false
   is_helper_or_be = verbs.size > 1 or verb.forms.base == "be"
   is_bare = first is "be" | "have" and has_no_tense(features)
 
-  not features.is_question and (is_bare or not is_helper_or_be)
+  // Nothing can stand inside "I'm not".
+  leads_negative = features.is_negative
+    and features.mood != :imperative
+    and (adverb is some(given) and given.lower_ascii() is "still" | "probably")
+    and not (first == "am" and features.contractions == :everywhere)
+
+  not features.is_question and (is_bare or not is_helper_or_be or leads_negative)
 }
 
 // All of a phrase's words, given its verbs and the tail that follows them. Nothing comes between
@@ -115,7 +121,7 @@ pub spec fn in_order(
   negation = if features.is_negative and not takes_nt { ["not"] } else { [] }
 
   added = if adverb is some(given) { [given] } else { [] }
-  is_first = has_adverb_first(verbs, verb, features)
+  is_first = has_adverb_first(verbs, verb, adverb, features)
   before = if is_first { added } else { [] }
   rest = negation + (if is_first { [] } else { added }) + later
 

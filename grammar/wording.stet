@@ -26,17 +26,19 @@ pub fn words(
   // first verb, and an adverb never parts them.
   claim if features.contractions == :off {
     added = if adverb is none { 0 } else { 1 }
-    is_adverb_first = not features.is_negative and rules.has_adverb_first(spelled, verb, features)
+    is_adverb_first = rules.has_adverb_first(spelled, verb, adverb, features)
     first_at = (if shows_subject and not features.is_question { 1 } else { 0 })
       + (if is_adverb_first { added } else { 0 })
-    not_at = if shows_subject or features.is_question { 2 } else { 1 }
+    not_at = first_at + if features.is_question { 2 } else { 1 }
+    has_subject = shows_subject or features.is_question
+    opening = if has_subject { 2 } else { 1 }
 
     result[first_at] == spelled[0]
-      and (not_at == 1 or result[if features.is_question { 1 } else { 0 }] == subject.words())
+      and (not has_subject or result[if features.is_question { 1 } else { 0 }] == subject.words())
       and if features.is_negative {
-        result[not_at] == "not" and result.size == not_at + 1 + added + ending.size
+        result[not_at] == "not" and result.size == opening + 1 + added + ending.size
       } else {
-        result.size == not_at + added + ending.size
+        result.size == opening + added + ending.size
       }
   }
 
@@ -57,7 +59,7 @@ pub fn words(
   verbs = chain.spell(verb, subjects.agreement(subject), features)
   negated = contracted_negative(verbs[0], features)
   first = negated else verbs[0]
-  prove adverb_leads(verb, verbs, features) == rules.has_adverb_first(verbs, verb, features)
+  prove adverb_leads(verb, verbs, features) == rules.has_adverb_first(verbs, verb, adverb, features)
   prove if says_no_not {
     every word in verbs { not rules.is_negation(word) }
   }

@@ -155,13 +155,7 @@ test "a blank adverb is refused" {
   expect "{GrammarError.blank_adverb}" == "the adverb is blank"
 }
 
-test "any adverb is shown once, and taking it out leaves the phrase as it was" (
-  middle: Text,
-  subject: Subject,
-  features: Features,
-) {
-  // No other word of the phrase can be mistaken for this.
-  adverb = "<{middle}{subject.words()}>"
+fn expect_only_the_adverb_is_added(adverb: Str, subject: Subject, features: Features) {
   verb = each("be", "be late", "have", "pick _ up")
   has_target = each(false, true)
   plain = (if has_target {
@@ -177,4 +171,18 @@ test "any adverb is shown once, and taking it out leaves the phrase as it was" (
     expect shown.count(adverb) == 1
     expect " {shown} ".replace(" {adverb} ", " ") == " {without} "
   }
+}
+
+test "any adverb is shown once, and taking it out leaves the phrase as it was" (
+  middle: Text,
+  subject: Subject,
+  features: Features,
+) {
+  // No other word of the phrase can be mistaken for this.
+  expect_only_the_adverb_is_added("<{middle}{subject.words()}>", subject, features)
+}
+
+test "so it is with \"still\" and \"probably\"" (features: Features) {
+  subject = each(Subject.i, Subject.singular("i"), Subject.she, ann)
+  expect_only_the_adverb_is_added(each("still", "Probably"), subject, features)
 }

@@ -124,8 +124,14 @@ fn model(
   is_bare = ["be", "have"].has(first)
     and (features.mood == :imperative
       or (features.mood, features.tense) == (:subjunctive, :present))
+  is_negative_statement =
+    features.is_negative and not features.is_question and features.mood != :imperative
+  says_im_not = "{subject} {first}" == "I am" and features.contractions == :everywhere
   (before, after) = match adverb {
     none => ("", "")
+    some(word)
+      if is_negative_statement and not says_im_not and word.lower_ascii() is "still" | "probably" =>
+        ("{word} ", "")
     some(word) if features.is_question or (is_helper_or_be and not is_bare) => ("", " {word}")
     some(word) => ("{word} ", "")
   }
@@ -368,25 +374,38 @@ test "every event matches the model, whether it's built in its voice or turned i
   }
 }
 
-test "every phrase with an adverb matches the model, whether it's built in its tense or recast" {
-  verb = each(Sample.all)
-  particles = each(verb.particles, "")
-  contractions = each(Contractions.all)
+fn expect_adverb_as_in_model(
+  verb: Sample,
+  particles: Str,
+  contractions: Contractions,
+  adverb: Str,
+) {
   for (subject, name) in subjects {
     for plain in all_features().filter(features => is_english(verb, name, features)) {
       features = Features { ..plain, contractions }
       expected = if contractions == :off {
-        model(verb, particles, name, features, "almost always")
+        model(verb, particles, name, features, adverb)
       } else {
-        contracted_model(verb, particles, name, features, "almost always")
+        contracted_model(verb, particles, name, features, adverb)
       }
 
       phrase = verbphrase.build("{verb.name}{particles}", subject, features)
-      expect shown(() => phrase.with_adverb("almost always")) == expected
-      expect shown(() => phrase.recast(:present).with_adverb("almost always").recast(plain.tense))
+      expect shown(() => phrase.with_adverb(adverb)) == expected
+      expect shown(() => phrase.recast(:present).with_adverb(adverb).recast(plain.tense))
         == expected
     }
   }
+}
+
+test "every phrase with an adverb matches the model, whether it's built in its tense or recast" {
+  verb = each(Sample.all)
+  expect_adverb_as_in_model(verb, each(verb.particles, ""), each(Contractions.all), "almost always")
+}
+
+test "so does every phrase with \"still\" or \"probably\"" {
+  verb = each(Sample.all)
+  (particles, adverb) = each((verb.particles, "still"), ("", "PROBABLY"))
+  expect_adverb_as_in_model(verb, particles, each(Contractions.all), adverb)
 }
 
 test "every event with an adverb matches the model, before and after it's turned" {
@@ -394,12 +413,13 @@ test "every event with an adverb matches the model, before and after it's turned
   (doer, doer_name) = each(subjects)
   (target, target_name) = each((Subject.i, "I"), (Subject.you, "you"), (:singular("Bo"), "Bo"))
   contractions = each(Contractions.off, Contractions.everywhere)
+  adverb = each("just", "Still")
   for plain in all_features() {
     features = Features { ..plain, contractions }
     phrase = Phrase.with_target(verb, doer, target, features) catch _ { continue }
     for voice in Voice.all {
-      expect shown(() => phrase.with_adverb("just").turn(voice))
-        == event_model(doer_name, target_name, Features { ..features, voice }, "just")
+      expect shown(() => phrase.with_adverb(adverb).turn(voice))
+        == event_model(doer_name, target_name, Features { ..features, voice }, adverb)
     }
   }
 }
