@@ -1,15 +1,12 @@
 # Notes
 
 ## Open questions
-1. **May an adverb come before "not"?** The ticket puts it straight after the first verb, or after a
-   question's subject, and has no negative case. That would give "has already not left" and "has she
-   already not left", which rule 2 forbids. So the adverb follows the "not": "has not already left"
-   and "has she not already left". There's no way to ask for "has still not left".
+None.
 
 ## Rules that must always hold
 1. In either voice, only the first verb agrees, and only with the subject.
 2. A negative phrase has one "not", and it follows the first verb. Only a question's subject may
-   come between them.
+   come between them, and never an adverb.
 3. A helping "do" appears exactly when a question or a negative has no other helper or form of
    "be", or in a negative command, as in "do not be late". That's the one departure from SPEC.md.
 4. Unless I give my own, a listed form always beats the spelling rules.

@@ -161,11 +161,17 @@ first row that fits:
 
 | The phrase | The adverb goes | Example |
 |-|-|-|
+| is negative but no question or command, and its adverb is "still" or "probably" | before the first verb | still hasn't left, probably won't come |
 | is negative | after "not" or "n't", and a question's subject | has not always left, hasn't she always left |
 | is a question | after the subject | has she already left |
 | is a command or a present subjunctive | before the first verb | always be kind |
 | has a helper or a form of "be" as its first verb | after that verb | has already been sent, is always late |
 | is any other | before the verb | she already has a dog |
+
+The first row is for just those two words, alone and in any capitals, so others give "hasn't
+certainly left" and "won't most probably come". It also leaves out a phrase whose clause begins "I'm
+not", since an adverb changes no other word: "I'm not still waiting", or "am not still waiting"
+without its subject. With `contractions: :negatives` that's "I still am not waiting".
 
 ## What's proved
 These hold for every verb, subject and combination of features. grammar/rules.stet and

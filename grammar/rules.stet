@@ -141,12 +141,12 @@ pub spec fn in_order(
   [subject.words()] + before + [leading] + rest
 }
 
-spec fn with_nt(verb: [u8]) -> [u8] {
+pub spec fn with_nt(verb: [u8]) -> [u8] {
   if verb == "will" { "won't" } else if verb == "am" { "aren't" } else { verb + "n't" }
 }
 
 // How many of a verb's last letters are left when it joins a pronoun, if it can.
-spec fn kept_letters(verb: [u8]) -> Int? {
+pub spec fn kept_letters(verb: [u8]) -> Int? {
   if verb is "am" | "is" | "has" | "had" | "would" { return 1 }
   if verb is "are" | "have" | "will" { return 2 }
   none

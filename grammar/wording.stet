@@ -59,7 +59,15 @@ pub fn words(
   verbs = chain.spell(verb, subjects.agreement(subject), features)
   negated = contracted_negative(verbs[0], features)
   first = negated else verbs[0]
-  prove adverb_leads(verb, verbs, features) == rules.has_adverb_first(verbs, verb, adverb, features)
+  prove if negated is not none {
+    first == rules.with_nt(verbs[0]) and rules.kept_letters(first) is none
+  }
+
+  is_leading = adverb is some(given) and adverb_leads(given, verb, verbs, features)
+  prove if adverb is not none {
+    is_leading == rules.has_adverb_first(verbs, verb, adverb, features)
+  }
+
   prove if says_no_not {
     every word in verbs { not rules.is_negation(word) }
   }
@@ -84,10 +92,10 @@ pub fn words(
     phrase.count(rules.is_negation) == if features.is_negative { 1 } else { 0 }
   }
 
-  // The adverb comes after any "not", since only a question's subject may part that from its verb.
+  // The adverb comes before the first verb or after any "not", so that it never parts the two.
   if adverb is some(given) {
-    at = if adverb_leads(verb, verbs, features) { phrase.size - 1 } else { phrase.size }
-    phrase.insert(at, given)
+    first_at = if shows_subject { 1 } else { 0 }
+    phrase.insert(if is_leading { first_at } else { phrase.size }, given)
   }
 
   prove if says_no_not { verbs[1..].count(rules.is_negation) == 0 }
@@ -100,11 +108,18 @@ pub fn words(
   phrase
 }
 
-// Says that an adverb goes before the first verb, as in "just joined" and "always be kind". It
-// never does in a question or a negative.
-fn adverb_leads(verb: Verb, verbs: [Text], features: Features) -> Bool {
-  if features.is_question or features.is_negative { return false }
-  is_bare(features) or (verbs.size == 1 and not verb.is_be())
+// Says that an adverb goes before the first verb, as in "just joined", "always be kind" and "still
+// hasn't left". It never does in a question.
+fn adverb_leads(adverb: Str, verb: Verb, verbs: [Text], features: Features) -> Bool {
+  if features.is_question { return false }
+  if not features.is_negative {
+    return is_bare(features) or (verbs.size == 1 and not verb.is_be())
+  }
+
+  // Making room in "I'm not" would change its words.
+  says_im_not = features.contractions == :everywhere and verbs is ["am", ..]
+  if features.mood == :imperative or says_im_not { return false }
+  adverb.equals_no_case_ascii("still") or adverb.equals_no_case_ascii("probably")
 }
 
 // A command and a present subjunctive show no tense.
