@@ -10,12 +10,12 @@ import ./subject { Subject }
 
 // Says that a party is the pronoun with these two forms. Only the first may have capitals.
 spec fn stands_for(party: Subject, subject: Str, object: Str) -> Bool {
-  party.words().lower_ascii() == subject or party.words() == object
+  (rules.is_subject_pronoun(party) and party.words().lower_ascii() == subject)
+    or party.words() == object
 }
 
 pub spec fn is_pronoun(party: Subject) -> Bool {
-  party.words().lower_ascii() is "i" | "you" | "he" | "she" | "it" | "we" | "they"
-    or party.words() is "me" | "him" | "her" | "us" | "them"
+  rules.is_subject_pronoun(party) or party.words() is "me" | "him" | "her" | "us" | "them"
 }
 
 pub spec fn is_reflexive(party: Subject) -> Bool {

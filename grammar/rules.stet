@@ -19,6 +19,12 @@ pub spec fn has_no_phrase(verb: Verb, subject: Subject, features: Features) -> B
     or (features.mood == :imperative and not is_sound_command)
 }
 
+// A subject pronoun may have any capitals, but "IT" is a name.
+pub spec fn is_subject_pronoun(subject: Subject) -> Bool {
+  subject.words() != "IT"
+    and subject.words().lower_ascii() is "i" | "you" | "he" | "she" | "it" | "we" | "they"
+}
+
 // The form of the main verb that the features call for.
 pub spec fn main_verb(forms: Forms, agreement: Agreement, features: Features) -> Str {
   is_be = forms.base == "be"
@@ -130,7 +136,7 @@ pub spec fn in_order(
 
   // A pronoun joins a helper or "be" that has its tense, and that more than an adverb follows.
   may_join = features.contractions == :everywhere
-    and subject.words().lower_ascii() is "i" | "you" | "he" | "she" | "it" | "we" | "they"
+    and is_subject_pronoun(subject)
     and (verbs.size > 1 or verb.forms.base == "be")
     and not has_no_tense(features)
     and negation.size + later.size > 0

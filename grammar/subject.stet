@@ -36,7 +36,8 @@ pub fn agreement(subject: Subject) -> Agreement {
   claim (result == :first_singular) == (word == "i")
   claim (result == :other)
     == (word is "you" | "we" | "they"
-      or (subject is :plural(_) and word is not "i" | "he" | "she" | "it"))
+      or (subject is :plural(_)
+        and (word is not "i" | "he" | "she" | "it" or subject.words() == "IT")))
 
   if pronoun_agreement(subject.words().lower_ascii()) is some(found) { return found }
   if subject is :plural(_) { :other } else { :third_singular }

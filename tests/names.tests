@@ -1,4 +1,4 @@
-// Examples of names that are spelled like pronouns.
+// Tests of names that are spelled like pronouns.
 
 import verbphrase { Features, Subject, build, build_with_target }
 
@@ -24,4 +24,26 @@ test "other capitals still leave a pronoun a pronoun" {
   (target, object) = each(("It", "it"), ("iT", "it"), ("He", "him"), ("YOU", "you"))
   expect build_with_target("call up", ann, :singular(target), past).clause()
     == "Ann called {object} up"
+}
+
+// Tells of a party in each part that it can have: a subject, a doer, a target and an owner.
+fn in_every_part(party: Subject, features: Features) -> List<Text> {
+  var clauses: List<Text> = [build("reply", party, features).clause() catch e { "{e}" }]
+  for verb in ["call up", "tell _ that we left", "like _'s photo"] {
+    for (doer, target) in [(party, ann), (ann, party), (party, party), (Subject.we, party)] {
+      clauses.push(build_with_target(verb, doer, target, features).clause() catch e { "{e}" })
+    }
+  }
+
+  clauses
+}
+
+test "a name that's spelled like a pronoun reads as any other name does" (features: Features) {
+  (name, plain) = each(("IT", "QA"), ("US", "OPS"), ("Me", "Mo"), ("Her", "Hal"), ("THEM", "TEAM"))
+  (party, other) = each(
+    (Subject.singular(name), Subject.singular(plain)),
+    (Subject.plural(" {name}\u{a0}"), Subject.plural(plain)),
+  )
+  expect in_every_part(party, features)
+    == in_every_part(other, features).map(clause => clause.replace(plain, name))
 }

@@ -35,10 +35,11 @@ test "a pronoun has its object form as an object and after \"by\"" {
     (Subject.we, "we", "us"),
     (Subject.they, "they", "them"),
   )
+  capitals = if pronoun == :it { "It" } else { written.upper_ascii() }  // "IT" is a name.
   party = each(
     pronoun,
     Subject.singular(written),
-    Subject.plural(" {written.upper_ascii()}\u{a0}"),
+    Subject.plural(" {capitals}\u{a0}"),
     Subject.singular(object),
     Subject.plural(" {object}\n"),
   )
