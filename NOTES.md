@@ -37,7 +37,7 @@ None.
 - "Have" as a main verb takes "do", as in "doesn't have", and is never shortened.
 - Any verb but "be" can be made passive, and any can be made progressive.
 - A pronoun that's given as text agrees and contracts as that pronoun, so `:singular("You")` gives
-  "You have".
+  "You have". The name "IT" isn't one, even with space around it.
 - The present subjunctive is negated with "should", as in "should not go".
 - A past conditional is the same with or without the perfect: "would have gone".
 - A negative is contracted in preference to a pronoun: "she isn't", and not "she's not". "Am not"

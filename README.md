@@ -45,6 +45,10 @@ demo/main.stet is a longer example, with an activity feed and a story.
 A subject is `:i`, `:you`, `:he`, `:she`, `:it`, `:we`, `:they`, `:singular("the parcel")` or
 `:plural("Ann and Bo")`. Capitals and punctuation for a sentence are left to you.
 
+Text that spells one of those pronouns counts as that pronoun in any capitals, as "It" and "YOU" do.
+The one exception is "IT", which is a name in every phrase: "IT has replied", "was closed by IT".
+There's no way to say that another is a name, so the surname "He" gives "Ann tagged him".
+
 | Feature | Values, with the default first |
 |-|-|
 | `tense` | `:present`, `:past`, `:future` |
@@ -221,8 +225,7 @@ it's spelled "sent", and that the helpers are "has been", is only tested.
   subject, the pronouns, the reflexives, the possessives and the target's place are as described
   there. So the doer and the target each have one place in the clause, apart from a command's "you".
 - A doer or a target that isn't a pronoun only loses the space around it. But I, you, he, she, it,
-  we and they count as pronouns in any capitals, even if you mean a name: the target "IT" gives "Ann
-  emailed it".
+  we and they count as pronouns in any capitals other than "IT", even if you mean a name.
 - None of the verb's later words is shown if it's a mark or has a stray "_".
 - If neither the doer nor the target is a pronoun, an active statement begins with its doer. A
   passive one begins with its target, and ends with "by" and its doer, followed only by the verb's

@@ -2,20 +2,10 @@
 
 import ./features { Voice }
 import ./party_rules
-import ./subject { Subject }
+import ./subject { Pronoun, Subject }
 
 // Both are kept as the caller gave them, so that "You" has its capital whenever it's the subject.
 pub data Parties { doer: Subject?, target: Subject }
-
-table Pronoun | object: Str | possessive: Str {
-  i           | "me"        | "my"
-  you         | "you"       | "your"
-  he          | "him"       | "his"
-  she         | "her"       | "her"
-  it          | "it"        | "its"
-  we          | "us"        | "our"
-  they        | "them"      | "their"
-}
 
 const reflexives: List<(Text, Pronoun)> = [
   ("myself", :i),
@@ -102,9 +92,7 @@ pub fn as_object(party: Subject) -> Str {
 
 fn as_subject(party: Subject) -> Subject { subject_form(party.words()) else party }
 
-fn pronoun_of(party: Subject) -> Pronoun? {
-  Pronoun.from_name(as_subject(party).words().lower_ascii())
-}
+fn pronoun_of(party: Subject) -> Pronoun? { subject.pronoun(as_subject(party)) }
 
 // These only count in lower case, since "US" and "Her" may be names.
 table subject_form(word: Str) -> Subject? {

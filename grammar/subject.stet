@@ -8,6 +8,16 @@ pub type Subject = i | you | he | she | it | we | they | singular(Text) | plural
 // English verbs only tell three kinds of subject apart: "am", "is" and "are".
 pub type Agreement = first_singular | third_singular | other
 
+pub table Pronoun | agreement: Agreement | object: Str | possessive: Str {
+  i               | :first_singular      | "me"        | "my"
+  you             | :other               | "you"       | "your"
+  he              | :third_singular      | "him"       | "his"
+  she             | :third_singular      | "her"       | "her"
+  it              | :third_singular      | "it"        | "its"
+  we              | :other               | "us"        | "our"
+  they            | :other               | "them"      | "their"
+}
+
 pub fn Subject.words(self) -> Str {
   // The claims about a phrase take its subject from here, so none of a caller's may be lost.
   claim if self is :singular(given) | :plural(given) { result == unicode.trim(given) }
@@ -26,7 +36,13 @@ pub fn Subject.words(self) -> Str {
 
 pub fn Subject.is_you(self) -> Bool { @words().equals_no_case_ascii("you") }
 
-pub fn Subject.is_pronoun(self) -> Bool { pronoun_agreement(@words().lower_ascii()) is not none }
+pub fn Subject.is_pronoun(self) -> Bool { pronoun(self) is not none }
+
+// A pronoun may have any capitals, but "IT" is a name.
+pub fn pronoun(subject: Subject) -> Pronoun? {
+  word = subject.words()
+  if word == "IT" { none } else { Pronoun.from_name(word.lower_ascii()) }
+}
 
 // A pronoun agrees as itself even when it's given as text, since a feed that puts "You" in place of
 // a name mustn't say "You has".
@@ -39,13 +55,6 @@ pub fn agreement(subject: Subject) -> Agreement {
       or (subject is :plural(_)
         and (word is not "i" | "he" | "she" | "it" or subject.words() == "IT")))
 
-  if pronoun_agreement(subject.words().lower_ascii()) is some(found) { return found }
+  if pronoun(subject) is some(found) { return found.agreement }
   if subject is :plural(_) { :other } else { :third_singular }
-}
-
-table pronoun_agreement(word: Str) -> Agreement? {
-  "i"                     => :first_singular
-  "he" or "she" or "it"   => :third_singular
-  "you" or "we" or "they" => :other
-  else                    => none
 }
