@@ -1,0 +1,29 @@
+// Tests of verbs that have a prefix, or only look as if they had one.
+
+import verbphrase { Features }
+
+fn clause(verb: Str, features: Features) -> Text {
+  verbphrase.build(verb, :singular("Ann"), features).clause()
+}
+
+fn expect_forms(verb: Str, past: Str, ing_form: Str) {
+  expect clause(verb, Features { tense: :past }) == "Ann {past}"
+  expect clause(verb, Features { aspect: :progressive }) == "Ann is {ing_form}"
+}
+
+test "a verb stays irregular after \"co\" or \"counter\"" {
+  expect_forms("colead", "coled", "coleading")
+  expect_forms("coteach", "cotaught", "coteaching")
+  expect_forms("copay", "copaid", "copaying")
+  expect_forms("counterbid", "counterbid", "counterbidding")
+}
+
+test "\"reup\" and \"defat\" double their last letter" {
+  expect_forms("reup", "reupped", "reupping")
+  expect_forms("defat", "defatted", "defatting")
+}
+
+test "a verb that merely begins like a prefix keeps its forms" {
+  verb = each("cover", "covet", "color", "debit", "reap")
+  expect_forms(verb, "{verb}ed", "{verb}ing")
+}
