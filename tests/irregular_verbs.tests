@@ -323,8 +323,22 @@ test "the dictionary has every listed verb" {
 }
 
 test "every prefix keeps every verb's forms, unless the longer verb has its own" {
-  prefix =
-    each("auto", "fore", "mis", "out", "over", "pre", "re", "un", "under", "up", "co-", "self-re")
+  prefix = each(
+    "auto",
+    "fore",
+    "mis",
+    "out",
+    "over",
+    "pre",
+    "re",
+    "un",
+    "under",
+    "up",
+    "co",
+    "counter",
+    "co-",
+    "self-re",
+  )
   for at, base in bases {
     if bases.has("{prefix.trim_prefix("self-")}{base}") { continue }
     expect forms_in_phrases("{prefix}{base}")

@@ -27,3 +27,14 @@ test "a verb that merely begins like a prefix keeps its forms" {
   verb = each("cover", "covet", "color", "debit", "reap")
   expect_forms(verb, "{verb}ed", "{verb}ing")
 }
+
+// These could be misread as "co", "counter" or "de" and a verb, or as a prefix and two letters.
+const unprefixed = """
+  coat cocoon coin colon comet coop coral council counsel counter coup couplet coupon
+  coven cower cozen recoup recover uncover undercoat
+  debut decal defeat delay delight demean demon denim depot deposit despot devil rein
+  """
+
+test "no other word is taken for a prefix and a verb" {
+  for verb in unprefixed.words() { expect_forms(verb, "{verb}ed", "{verb}ing") }
+}

@@ -61,13 +61,23 @@ test "a verb that only looks irregular is regular" {
 
 test "any text is its own base form" (base: Text) { expect of(base).base == base }
 
-type Prefix = auto | fore | mis | out | over | pre | re | un | under | up
+type Prefix = auto | counter | fore | mis | out | over | pre | re | un | under | up
 
 // There's an irregular verb and a doubling one of each kind, and some that only look like them.
 test "any number of prefixes leave a verb's forms alone" (prefixes: List<(Prefix, Bool)>) {
   front =
     prefixes.map(((prefix, has_hyphen)) => prefix.name + if has_hyphen { "-" } else { "" }).join("")
   for base in ["write", "begin", "upset", "relay", "outfit", "zip", "admit", "revel", "reckon"] {
+    expect of(front + base) == of(base).with_prefix(front)
+  }
+}
+
+test "an irregular verb keeps its forms with \"co\" anywhere among its prefixes" (
+  before: List<Prefix>,
+  after: List<Prefix>,
+) {
+  front = (before.map(prefix => prefix.name) + ["co"] + after.map(prefix => prefix.name)).join("")
+  for base in ["lead", "begin", "upset", "relay", "outfit", "gatekeep"] {
     expect of(front + base) == of(base).with_prefix(front)
   }
 }

@@ -100,6 +100,7 @@ const doubled_pasts = word_list("""
   manumitted nightclubbed pettifogged photostatted rappelled somersetted surplussed
   wigwagged wildcatted appalled bellhopped carhopped cobwebbed cooccurred dereffed
   installed
+  debudded defatted degummed demitted deratted derigged deskinned destemmed
   """)
 
 // Takes the doubled letter and the "ed" off.
@@ -123,13 +124,13 @@ const clustered_verbs = word_list("""
   thin throb trim twin whip wrap
   """)
 
-const known_prefixes = word_list("auto fore mis out over pre re un under up")
+const known_prefixes = word_list("auto counter fore mis out over pre re un under up")
 
 expect prefixes.all(prefix => known_prefixes.has(prefix))
 
 test "a prefix keeps a short verb's doubled consonant" {
   prefix = each(known_prefixes)
-  for base in clustered_verbs + word_list("tag pin") {
+  for base in clustered_verbs + word_list("tag pin up") {
     expect past("{prefix}{base}") == "{prefix}{base}{base.last_bytes(1)}ed"
   }
 }
