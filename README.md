@@ -71,11 +71,22 @@ A call fails with a `VerbError` if the verb is blank or isn't a word, or if it's
 a question, isn't in the present or isn't said to "you". `Verb.with_past` and `Verb.with_forms` also
 fail with a `VerbError` for "be", and for a form that isn't one word.
 
-Spelling is American. words/irregular.txt lists the irregular verbs. Prefixes leave a verb's forms
-alone, as in "resent" and "co-wrote", and so do common compounds, as in "gatekept" and "hotplugged".
-Another compound, or a rare verb that's stressed at its end, may come out regular or miss its
-doubled consonant. `build` also puts its verb in lower case, so "DM" gives "dmed". `Verb.with_forms`
-mends both:
+Spelling is American. words/irregular.txt lists the irregular verbs. Spelling can't always show a
+prefix, so only these are known to leave a verb's forms alone:
+
+| Prefix | What it's known before | Examples |
+|-|-|-|
+| any with a hyphen | any verb | co-wrote, de-tagged |
+| auto, counter, fore, mis, out, over, pre, re, un, under, up | any verb, but of the regular ones with two letters just "up" | resent, counterbid, reupped |
+| co | an irregular verb | coled, copaid |
+| de | just the verbs that words/spelling.stet lists | debugged, defatted |
+
+So "cover" and "debit" keep their own forms, and "co-plan" needs its hyphen. A longer verb that's
+listed has its own forms too, as in "relayed" and "countersunk".
+
+Common compounds go like their verbs, as in "gatekept" and "hotplugged". Another compound or prefix,
+or a rare verb that's stressed at its end, may come out regular or miss its doubled consonant.
+`build` also puts its verb in lower case, so "DM" gives "dmed". `Verb.with_forms` mends both:
 
 ```stet
 dm = verbphrase.Verb.with_forms("DM Ann", "DMs", "DM'd", "DM'd", "DMing")

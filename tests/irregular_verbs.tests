@@ -285,6 +285,7 @@ const odd_spellings = """
   havoc havocs havocked havocked havocking
   zinc zincs zincked zincked zincking
   dive dives dove dived diving
+  couplet couplets coupleted coupleted coupleting
   outfit outfits outfitted outfitted outfitting
   refit refits refitted refitted refitting
   retrofit retrofits retrofitted retrofitted retrofitting

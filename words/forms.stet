@@ -75,8 +75,8 @@ fn look_up(base: Str, list: Map<Text, Forms>) -> Forms {
 
   if list.get(base) is some(listed) { return listed }
 
-  // "Resend" and "co-write" go like the listed verb that they end with.
-  for stem in spelling.stems(base) {
+  // "Resend", "colead" and "co-write" go like the listed verb that they end with.
+  for stem in spelling.stems(base, is_co_a_prefix: true) {
     if list.get(stem) is some(listed) { return listed.with_prefix(base.trim_suffix(stem)) }
   }
 

@@ -47,6 +47,7 @@ come came come
 copyread copyread copyread
 cost cost cost
 countersink countersunk countersunk
+couplet coupleted coupleted
 cowrite cowrote cowritten
 creep crept crept
 crossbreed crossbred crossbred

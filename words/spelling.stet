@@ -8,7 +8,7 @@ const doubling_consonants = ascii_set("bcdfgklmnprstvz")
 
 // Prefixes that leave a verb's forms alone, so that "unpin" goes like "pin". The first that fits is
 // taken, so "under" comes before "un".
-const prefixes = ["auto", "fore", "mis", "out", "over", "pre", "re", "under", "un", "up"]
+const prefixes = ["auto", "counter", "fore", "mis", "out", "over", "pre", "re", "under", "un", "up"]
 
 // A word that ends with one of these is a compound, and goes like it, as "hotplug" and "gatekeep"
 // do. "Hop" and "hold" couldn't be here, because of "bishop" and "threshold".
@@ -32,13 +32,14 @@ const onsets = Set.of(word_list("""
 const stressed_at_end = Set.of(word_list("""
   abet abhor abut acquit admit allot annul appal aver backlog barhop bebop bedim befit befog bellhop
   besot bestir blacktop bobsled bootleg brevet bullshit carhop catnap checksum cobweb commit compel
-  concur confab confer control cooccur copycat corral costar deadpan debar debug decommit decontrol
-  defer defog defrag degas demob demur deref deter disbar disbud disinter dispel distil dogleg
-  dognap embed emit enrol enthral equip excel expel extol flimflam footslog format fulfil hedgehop
-  hobnob humbug imbed impel incur infer instal instil inter intermit japan jetlag jitterbug kidnap
-  leapfrog lollygag manumit nightclub nonplus occur omit patrol permit pettifog photoshop photostat
-  propel ramrod rappel roundtrip shadowban shotgun somerset submit subset sunset suntan surplus
-  teargas transfer transmit waterlog wigwag wildcat workshop zigzag
+  concur confab confer control cooccur copycat corral costar deadpan debar debud debug decommit
+  decontrol defat defer defog defrag degas degum demit demob demur derat deref derig deskin destem
+  deter disbar disbud disinter dispel distil dogleg dognap embed emit enrol enthral equip excel
+  expel extol flimflam footslog format fulfil hedgehop hobnob humbug imbed impel incur infer instal
+  instil inter intermit japan jetlag jitterbug kidnap leapfrog lollygag manumit nightclub nonplus
+  occur omit patrol permit pettifog photoshop photostat propel ramrod rappel roundtrip shadowban
+  shotgun somerset submit subset sunset suntan surplus teargas transfer transmit waterlog wigwag
+  wildcat workshop zigzag
   """))
 
 // These look like a prefix and one syllable, but are stressed at the start.
@@ -51,7 +52,7 @@ fn word_list(text: Str) -> List<Text> { text.words().map(word => copy word) }
 
 // The verbs that a word may go like, longest first: "co-unzip", "unzip" and "zip". Any that's too
 // long to be listed is left out, or looking them all up could take quadratic time.
-pub fn stems(word: Str) -> List<Str> {
+pub fn stems(word: Str, is_co_a_prefix: Bool) -> List<Str> {
   claim every stem in result { word.ends_with(stem) }
 
   var found = List<Str>(), rest = word
@@ -59,18 +60,19 @@ pub fn stems(word: Str) -> List<Str> {
     decreases rest.size
 
     if rest.size <= longest_stem { found.push(rest) }
-    rest = next_stem(rest) else return found
+    rest = next_stem(rest, is_co_a_prefix) else return found
   }
 }
 
 // Takes off a prefix or the first part of a compound, as in "rewrite", "co-write" and "hotplug".
-fn next_stem(word: Str) -> Str? {
+fn next_stem(word: Str, is_co_a_prefix: Bool) -> Str? {
   claim if result is some(rest) { word.ends_with(rest) and rest.size < word.size }
 
   for prefix in prefixes {
     if word.strip_prefix(prefix) is some(rest) { return rest }
   }
 
+  if is_co_a_prefix and word.strip_prefix("co") is some(rest) { return rest }
   if word.cut('-').1 is some(rest) { return rest }
   for ending in compound_endings {
     if word.size > ending.size and word.ends_with(ending) { return ending }
@@ -129,7 +131,9 @@ fn doubles_last_letter(base: Str) -> Bool {
   word = base.cut_last('-').1 else base
   if word.size == 2 { return two_letter_words.has(word) }
   if short_syllable_onset(word) is not none { return true }
-  for stem in stems(word) {
+
+  // Too many words merely begin with "co", as "cover" and "counsel" do.
+  for stem in stems(word, is_co_a_prefix: false) {
     if stressed_at_start.has(stem) { return false }
     if stressed_at_end.has(stem) or is_short_word(stem) { return true }
   }
@@ -137,8 +141,10 @@ fn doubles_last_letter(base: Str) -> Bool {
   false
 }
 
-// A stem has to sound like a word, or "reckon" and "reap" would count as having a prefix.
+// A stem has to sound like a word, or "reckon" and "reap" would count as having a prefix. "Up" is
+// the only one that may begin with its vowel, because of "rein" and "upon".
 fn is_short_word(stem: Str) -> Bool {
+  if stem == "up" { return true }
   short_syllable_onset(stem) is some(onset) and (onset.size == 1 or onsets.has(onset))
 }
 
