@@ -86,7 +86,7 @@ listed has its own forms too, as in "relayed" and "countersunk".
 
 Common compounds go like their verbs, as in "gatekept" and "hotplugged". Another compound or prefix,
 or a rare verb that's stressed at its end, may come out regular or miss its doubled consonant.
-`build` also puts its verb in lower case, so "DM" gives "dmed". `Verb.with_forms` mends both:
+`build` also puts its verb in lower case, so "DM" gives "dmed". `Verb.with_forms` mends these:
 
 ```stet
 dm = verbphrase.Verb.with_forms("DM Ann", "DMs", "DM'd", "DM'd", "DMing")
@@ -215,12 +215,12 @@ it's spelled "sent", and that the helpers are "has been", is only tested.
   `VerbError`.
 
 **Phrases**
-- `text()` and `clause()` have the verbs, the particles, and any subject, "not", adverb, object or
+- `text()` and `clause()` have the verbs, the particles, and any subject, "not", adverb, target or
   "by" and doer, and nothing else. They're in the right order, with a space between each two, and
   are contracted as you asked, by the rules in NOTES.md.
 - Text that you give as `build`'s subject only loses the space around it.
 - The main verb is the last verb, in the form that the features and the subject call for. Only its
-  particles and any object or "by" and doer follow it. When "be" is the only verb, a question's
+  particles and any target or "by" and doer follow it. When "be" is the only verb, a question's
   subject, a "not" and the adverb may follow it too, as in "is she not always late".
 - No verb after the first changes with the subject.
 - A negative phrase adds one "not" or "n't", and any other phrase adds none. It follows the first
@@ -248,12 +248,12 @@ it's spelled "sent", and that the helpers are "has been", is only tested.
 **Adverbs**
 - A new phrase has no adverb. `with_adverb` fails just for a blank one. Otherwise it keeps the
   adverb, without the space around it, and changes nothing else.
-- The adverb is shown once, where the table above says. Taking it and its space out of `text()` or
+- The adverb is shown once, where "Adverbs" above says. Taking it and its space out of `text()` or
   `clause()` leaves exactly what the phrase gives without one.
 
-The proofs rely on Stet's own libraries to split, trim, join and lower the case of text. Two rules
-are checked when the package is built: each line of words/irregular.txt has three words or five, and
-no verb is there twice.
+The proofs rely on Stet's own libraries to split, trim, join and lower the case of text, and to say
+what's a letter, a digit or an accent. Two rules are checked when the package is built: each line of
+words/irregular.txt has three words or five, and no verb is there twice.
 
 ## What's only tested
 - **Which helpers each feature calls for, and their forms,** apart from when "do" appears. Every

@@ -286,7 +286,7 @@ fn Phrase.words(self, shows_subject: Bool) -> List<Text> {
   wording.words(@verb, @verb.particles, @adverb, @subject, @features, shows_subject)
 }
 
-// All that follows the main verb: its particles, along with any object or "by" and doer.
+// All that follows the main verb: its particles, along with any target or "by" and doer.
 pub spec fn Phrase.tail(self) -> [u8] {
   parties = @parties else return @verb.particles
   party_rules.tail(@verb, parties, @features.voice).join(" ")
