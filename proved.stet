@@ -120,44 +120,27 @@ proof fn a_statement_begins_with_its_subject(phrase: Phrase) {
   claim phrase.clause().starts_with(phrase.subject.words() + " ")
 }
 
-proof fn ends_with_last_two(before: [Str], a: Str, b: Str) {
-  spec joined = (before + [a, b]).join(" ")
-  claim joined == a + " " + b or joined.ends_with(" " + a + " " + b)
-}
-
-proof fn a_passive_ends_with_its_doer(phrase: Phrase, doer: Subject) {
-  require phrase.parties is some(parties) and parties.doer == doer
-  require phrase.features.voice == :passive and party_rules.that_clause(phrase.verb) is none
-
-  claim phrase.clause().ends_with(" by " + party_rules.as_object(doer))
-
-  a_phrase_ends_with_its_verb(phrase)
-  if phrase.parties is some(parties) {
-    words = party_rules.tail(phrase.verb, parties, :passive)
-    prove words == words[..words.size - 2] + ["by", party_rules.as_object(doer)]
-    ends_with_last_two(words[..words.size - 2], "by", party_rules.as_object(doer))
-  }
+// The words with a space before each, as they stand at the end of a clause.
+spec fn spaced(words: [[u8]]) -> [u8] {
+  if words.size == 0 { "" } else { " " + words.join(" ") }
 }
 
 proof fn ends_with_two_and_more(before: [[u8]], a: [u8], b: [u8], after: [[u8]]) {
-  require after.size > 0
-
   spec joined = (before + [a, b] + after).join(" ")
-  spec ending = a + " " + b + " " + after.join(" ")
+  spec ending = a + " " + b + spaced(after)
   claim joined == ending or joined.ends_with(" " + ending)
 }
 
 // Put after "that the file was deleted", a doer would be blamed for deleting it.
-pub proof fn a_doer_comes_before_a_that_clause(phrase: Phrase, doer: Subject) {
+pub proof fn only_a_that_clause_follows_the_doer(phrase: Phrase, doer: Subject) {
   require phrase.parties is some(parties) and parties.doer == doer
   require phrase.features.voice == :passive
 
-  claim if party_rules.that_clause(phrase.verb) is some(said) {
-    phrase.clause().ends_with(" by " + party_rules.as_object(doer) + " " + said.join(" "))
-  }
+  spec said = party_rules.that_clause(phrase.verb) else []
+  claim phrase.clause().ends_with(" by " + party_rules.as_object(doer) + spaced(said))
 
   a_phrase_ends_with_its_verb(phrase)
-  if phrase.parties is some(parties) and party_rules.that_clause(phrase.verb) is some(said) {
+  if phrase.parties is some(parties) {
     words = party_rules.tail(phrase.verb, parties, :passive)
     before = words[..words.size - said.size - 2]
     prove words == before + ["by", party_rules.as_object(doer)] + said
@@ -174,21 +157,14 @@ pub proof fn names_keep_their_parts(phrase: Phrase, doer: Subject, target: Subje
   claim if phrase.features.voice == :active {
     phrase.clause().starts_with(doer.words() + " ")
   } else {
-    after = if party_rules.that_clause(phrase.verb) is some(said) {
-      " " + said.join(" ")
-    } else {
-      ""
-    }
+    said = party_rules.that_clause(phrase.verb) else []
 
     phrase.clause().starts_with(target.words() + " ")
-      and phrase.clause().ends_with(" by " + doer.words() + after)
+      and phrase.clause().ends_with(" by " + doer.words() + spaced(said))
   }
 
   a_statement_begins_with_its_subject(phrase)
-  if phrase.features.voice == :passive {
-    a_doer_comes_before_a_that_clause(phrase, doer)
-    if party_rules.that_clause(phrase.verb) is none { a_passive_ends_with_its_doer(phrase, doer) }
-  }
+  if phrase.features.voice == :passive { only_a_that_clause_follows_the_doer(phrase, doer) }
 }
 
 // Says that a text is another one with whole words put in at one place, and no other change.
