@@ -20,6 +20,28 @@ test "\"IT\" agrees as the singular or plural that it's given as" {
   expect build("reply", :plural("IT"), perfect).clause() == "IT have replied"
 }
 
+test "\"IT\" is kept as the subject of a question, beside a split verb and an owner" {
+  features = Features { ..past, is_question: true }
+  asked = build_with_target("backup _'s files", help_desk, :plural("the admins"), features)
+  expect asked.clause() == "did IT back up the admins' files"
+  expect asked.recast(:future).clause() == "will IT back up the admins' files"
+}
+
+test "\"IT\" is kept before \"probably\", and between \"by\" and a \"that\" clause" {
+  features = Features { tense: :future, is_negative: true, contractions: :everywhere }
+  told =
+    build_with_target("tell _ that we left", help_desk, :they, features).with_adverb("probably")
+  expect told.clause() == "IT probably won't tell them that we left"
+  expect told.turn(:passive).clause() == "they probably won't be told by IT that we left"
+}
+
+test "\"It\" is a pronoun, which keeps its capital and contracts once it's the subject" {
+  features = Features { ..perfect, contractions: :everywhere }
+  written = build_with_target("cowrite", ann, :singular("It"), features).with_adverb("just")
+  expect written.clause() == "Ann has just cowritten it"
+  expect written.turn(:passive).clause() == "It's just been cowritten by Ann"
+}
+
 test "other capitals still leave a pronoun a pronoun" {
   (target, object) = each(("It", "it"), ("iT", "it"), ("He", "him"), ("YOU", "you"))
   expect build_with_target("call up", ann, :singular(target), past).clause()

@@ -90,6 +90,22 @@ test "only a plural that ends in \"s\" or \"S\" takes a bare apostrophe" {
   expect clause("like _'s", ann, target) == "Ann liked {owner}"
 }
 
+test "a possessive stays in a contracted negative with \"still\", and after recasting" {
+  features = Features { aspect: :perfect, is_negative: true, contractions: :negatives }
+  liked = build_with_target("like _'s photo", ann, bo, features).with_adverb("still")
+  expect liked.clause() == "Ann still hasn't liked Bo's photo"
+  expect liked.recast(:past).clause() == "Ann still hadn't liked Bo's photo"
+}
+
+test "a command says \"your own\", though its \"you\" is unsaid" {
+  command = Features { mood: :imperative }
+  forbidding = Features { ..command, is_negative: true, contractions: :negatives }
+  (features, expected) =
+    each((command, "always check your own work"), (forbidding, "don't always check your own work"))
+  expect build_with_target("check _'s work", :you, :you, features).with_adverb("always").clause()
+    == expected
+}
+
 // The parts that a generated verb's later words are made of.
 table Piece    | text: Str   | is_in_name: Bool {
   underscore   | "_"         | true

@@ -94,6 +94,20 @@ test "a blank party is refused in either voice, and so is an active with no doer
 expect clause("be proud of", :she, :he, passive) fails GrammarError.passive_of_be
 expect clause("must", :she, :he) fails VerbError.not_a_base_form("must")
 
+test "a request with several faults in its parties and marks is refused for the first of them" {
+  (verb, doer, target, reason) = each(
+    ("add _ to _'s (_)", " ", " ", GrammarError.blank_doer),
+    ("add _ to _'s (_)", "herself", " ", GrammarError.blank_target),
+    ("add _ to _'s (_)", "herself", "himself", GrammarError.several_marks),
+    ("like _'s (_)", "herself", "himself", GrammarError.reflexive_doer),
+    ("like _'s (_)", "Ann", "himself", GrammarError.reflexive_passive),
+    ("like _'s (_)", "Ann", "Bo", GrammarError.stray_underscore),
+    ("be _'s friend", "Ann", "Bo", GrammarError.possessive_passive),
+  )
+  answer = clause(verb, :singular(doer), :singular(target), past_passive) catch e { "{e}" }
+  expect answer == reason.message
+}
+
 test "a refusal says what's wrong" {
   expect "{GrammarError.blank_doer}" == "the doer is blank"
   expect "{GrammarError.blank_target}" == "the target is blank"
