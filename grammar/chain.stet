@@ -29,7 +29,9 @@ pub fn spell(verb: Verb, agreement: Agreement, features: Features) -> List<Text>
   claim result.size >= 1
   claim result[result.size - 1] == rules.main_verb(verb.forms, agreement, features)
   claim rules.uses_do_rightly(result[..result.size - 1], verb.forms, features)
-  claim every word in result[..result.size - 1] { rules.is_helper(word) }
+  claim every word in result[..result.size - 1] {
+    rules.is_helper(word) and not rules.is_negation(word)
+  }
 
   // Nobody says "she goes not" or "goes she".
   claim if features.is_negative

@@ -40,11 +40,11 @@ pub spec fn main_verb(forms: Forms, agreement: Agreement, features: Features) ->
     return if is_be { "been" } else { forms.past_participle }
   }
 
-  is_bare = features.tense == :future
+  takes_base_form = features.tense == :future
     or features.mood is :conditional | :imperative
     or (features.mood == :subjunctive and features.tense == :present)
     or (not is_be and (features.is_negative or features.is_question))
-  if is_bare { return forms.base }
+  if takes_base_form { return forms.base }
 
   if features.tense == :past {
     if not is_be { return forms.past }
@@ -94,7 +94,7 @@ pub spec fn has_no_tense(features: Features) -> Bool {
 pub spec fn has_adverb_first(verbs: [Text], verb: Verb, adverb: Text?, features: Features) -> Bool {
   first = verbs.first() else return false
   is_helper_or_be = verbs.size > 1 or verb.forms.base == "be"
-  is_bare = first is "be" | "have" and has_no_tense(features)
+  is_tenseless_be_or_have = first is "be" | "have" and has_no_tense(features)
 
   // Nothing can stand inside "I'm not".
   leads_negative = features.is_negative
@@ -102,7 +102,30 @@ pub spec fn has_adverb_first(verbs: [Text], verb: Verb, adverb: Text?, features:
     and (adverb is some(given) and given.lower_ascii() is "still" | "probably")
     and not (first == "am" and features.contractions == :everywhere)
 
-  not features.is_question and (is_bare or not is_helper_or_be or leads_negative)
+  not features.is_question and (is_tenseless_be_or_have or not is_helper_or_be or leads_negative)
+}
+
+// The words that come before a phrase's later verbs and its tail, when nothing is contracted.
+pub spec fn opening_in_full(
+  verbs: [Text],
+  verb: Verb,
+  adverb: Text?,
+  subject: Subject,
+  features: Features,
+  shows_subject: Bool,
+) -> [[u8]] {
+  first = verbs.first() else return []
+  negation = if features.is_negative { ["not"] } else { [] }
+  any_adverb = if adverb is some(given) { [given] } else { [] }
+  any_subject = if shows_subject { [subject.words()] } else { [] }
+
+  if features.is_question {
+    [first, subject.words()] + negation + any_adverb
+  } else if has_adverb_first(verbs, verb, adverb, features) {
+    any_subject + any_adverb + [first] + negation
+  } else {
+    any_subject + [first] + negation + any_adverb
+  }
 }
 
 // All of a phrase's words, given its verbs and the tail that follows them. Nothing comes between

@@ -22,24 +22,11 @@ pub fn words(
   // Nothing comes between the later verbs, or between the last of them and the tail.
   claim result.size > ending.size and result[result.size - ending.size..] == ending
 
-  // Before those come just the first verb, the subject, any adverb and any "not". That follows the
-  // first verb, and an adverb never parts them.
+  // Written in full, a negative's "not" follows the first verb, or a question's subject. An adverb
+  // never parts them.
   claim if features.contractions == :off {
-    added = if adverb is none { 0 } else { 1 }
-    is_adverb_first = rules.has_adverb_first(spelled, verb, adverb, features)
-    first_at = (if shows_subject and not features.is_question { 1 } else { 0 })
-      + (if is_adverb_first { added } else { 0 })
-    not_at = first_at + if features.is_question { 2 } else { 1 }
-    has_subject = shows_subject or features.is_question
-    opening = if has_subject { 2 } else { 1 }
-
-    result[first_at] == spelled[0]
-      and (not has_subject or result[if features.is_question { 1 } else { 0 }] == subject.words())
-      and if features.is_negative {
-        result[not_at] == "not" and result.size == opening + 1 + added + ending.size
-      } else {
-        result.size == opening + added + ending.size
-      }
+    result
+      == rules.opening_in_full(spelled, verb, adverb, subject, features, shows_subject) + ending
   }
 
   // With contractions too, every word is the one that the rules give.
@@ -47,65 +34,87 @@ pub fn words(
 
   // No contraction loses a "not", doubles one or makes one up. The caller's words may have their
   // own.
-  spec says_no_not = not rules.is_negation(subject.words())
+  spec has_no_own_not = not rules.is_negation(subject.words())
     and not rules.is_negation(spelled[spelled.size - 1])
     and not rules.is_negation(tail)
     and not (adverb is some(own) and rules.is_negation(own))
 
-  claim if says_no_not {
+  claim if has_no_own_not {
     result.count(rules.is_negation) == if features.is_negative { 1 } else { 0 }
   }
 
   verbs = chain.spell(verb, subjects.agreement(subject), features)
+  var phrase = opening(verb, tail, verbs, subject, features, shows_subject)
+
+  // With the other words settled, the proof only has the adverb left to place.
+  prove phrase + ending == rules.in_order(verbs, verb, tail, none, subject, features, shows_subject)
+
+  // The rules place an adverb by the first verb's spelling and the code by the features, so the two
+  // only agree for the verbs that `chain.spell` gives.
+  prove if adverb is some(given) {
+    adverb_leads(given, verb, verbs, features)
+      == rules.has_adverb_first(verbs, verb, adverb, features)
+  }
+
+  if adverb is some(given) {
+    place_adverb(edit phrase, given, verb, verbs, features, shows_subject)
+  }
+
+  phrase.extend(verbs[1..])
+  if not tail.is_empty() { phrase.push(tail) }
+  phrase
+}
+
+// The first verb, with any subject and "not". These are the only words that are ever contracted.
+fn opening(
+  verb: Verb,
+  tail: Str,
+  verbs: [Text],
+  subject: Subject,
+  features: Features,
+  shows_subject: Bool,
+) -> List<Text> {
+  require verbs.size > 0
+
+  claim if not rules.is_negation(subject.words()) and not rules.is_negation(verbs[0]) {
+    result.count(rules.is_negation) == if features.is_negative { 1 } else { 0 }
+  }
+
   negated = contracted_negative(verbs[0], features)
   first = negated else verbs[0]
-  prove if negated is not none {
-    first == rules.with_nt(verbs[0]) and rules.kept_letters(first) is none
-  }
-
-  is_leading = adverb is some(given) and adverb_leads(given, verb, verbs, features)
-  prove if adverb is not none {
-    is_leading == rules.has_adverb_first(verbs, verb, adverb, features)
-  }
-
-  prove if says_no_not {
-    every word in verbs { not rules.is_negation(word) }
-  }
-
-  prove if says_no_not { rules.is_negation(first) == (negated is not none) }
-
   var phrase: List<Text> = if features.is_question {
     [first, subject.words()]
   } else if not shows_subject {
     [first]
-  } else if subject.is_pronoun()
-      and may_join_subject(verb, tail, verbs, features)
-      and short_form(first) is some(short) {
-    prove negated is none and not rules.is_negation(subject.words() + short)
-    ["{subject.words()}{short}"]
+  } else if may_join_subject(verb, tail, verbs, features)
+      and contracted_pronoun(subject, first) is some(joined) {
+    [joined]
   } else {
     [subject.words(), first]
   }
 
   if features.is_negative and negated is none { phrase.push("not") }
-  prove if says_no_not {
-    phrase.count(rules.is_negation) == if features.is_negative { 1 } else { 0 }
-  }
-
-  // The adverb comes before the first verb or after any "not", so that it never parts the two.
-  if adverb is some(given) {
-    first_at = if shows_subject { 1 } else { 0 }
-    phrase.insert(if is_leading { first_at } else { phrase.size }, given)
-  }
-
-  prove if says_no_not { verbs[1..].count(rules.is_negation) == 0 }
-  phrase.extend(verbs[1..])
-  prove if says_no_not {
-    phrase.count(rules.is_negation) == if features.is_negative { 1 } else { 0 }
-  }
-
-  if not tail.is_empty() { phrase.push(tail) }
   phrase
+}
+
+// Puts the adverb before the first verb or after the whole opening, so that it never parts that
+// verb from its "not".
+fn place_adverb(
+  edit opening_words: List<Text>,
+  adverb: Str,
+  verb: Verb,
+  verbs: [Text],
+  features: Features,
+  shows_subject: Bool,
+) {
+  require opening_words.size > 0
+
+  if adverb_leads(adverb, verb, verbs, features) {
+    first_verb_at = if shows_subject { 1 } else { 0 }
+    opening_words.insert(first_verb_at, adverb)
+  } else {
+    opening_words.push(adverb)
+  }
 }
 
 // Says that an adverb goes before the first verb, as in "just joined", "always be kind" and "still
@@ -113,7 +122,7 @@ pub fn words(
 fn adverb_leads(adverb: Str, verb: Verb, verbs: [Text], features: Features) -> Bool {
   if features.is_question { return false }
   if not features.is_negative {
-    return is_bare(features) or (verbs.size == 1 and not verb.is_be())
+    return has_no_tense(features) or (verbs.size == 1 and not verb.is_be())
   }
 
   // Making room in "I'm not" would change its words.
@@ -123,12 +132,18 @@ fn adverb_leads(adverb: Str, verb: Verb, verbs: [Text], features: Features) -> B
 }
 
 // A command and a present subjunctive show no tense.
-fn is_bare(features: Features) -> Bool {
+fn has_no_tense(features: Features) -> Bool {
   features.mood == :imperative or (features.mood == :subjunctive and features.tense == :present)
 }
 
 // Returns the first verb joined to its "not", if that's wanted and English has a word for it.
 fn contracted_negative(first: Str, features: Features) -> Str? {
+  claim if result is some(negated) {
+    negated == rules.with_nt(first)
+      and rules.is_negation(negated)
+      and rules.kept_letters(negated) is none
+  }
+
   if not features.is_negative or features.contractions == :off { return none }
   negative_form(first, features.is_question)
 }
@@ -156,8 +171,22 @@ table negative_form(verb: Str, is_question: Bool) -> Str? {
 // a word after it, since nobody says "here she's", and it can't be the subjunctive of "she have
 // gone". An adverb doesn't count as that word, since it mustn't change any other.
 fn may_join_subject(verb: Verb, tail: Str, verbs: [Text], features: Features) -> Bool {
-  if features.contractions != :everywhere or is_bare(features) { return false }
+  if features.contractions != :everywhere or has_no_tense(features) { return false }
   verbs.size > 1 or (verb.is_be() and (features.is_negative or not tail.is_empty()))
+}
+
+// Returns the subject joined to the first verb, if it's a pronoun and that verb has a short form.
+fn contracted_pronoun(subject: Subject, first: Str) -> Text? {
+  claim (result is not none)
+    == (rules.is_subject_pronoun(subject) and rules.kept_letters(first) is not none)
+  claim if result is some(joined) and rules.kept_letters(first) is some(count) {
+    joined == subject.words() + "'" + first.bytes[first.size - count..]
+      and not rules.is_negation(joined)
+  }
+
+  if not subject.is_pronoun() { return none }
+  short = try short_form(first)
+  "{subject.words()}{short}"
 }
 
 table short_form(verb: Str) -> Str? {
