@@ -115,7 +115,7 @@ pub proof fn no_blank_is_shown(phrase: Phrase, who: Parties) {
 
 proof fn a_statement_begins_with_its_subject(phrase: Phrase) {
   require not phrase.features.is_question and phrase.features.mood != :imperative
-  require not party_rules.is_pronoun(phrase.subject)
+  require not party_rules.is_subject_or_object_pronoun(phrase.subject)
 
   claim phrase.clause().starts_with(phrase.subject.words() + " ")
 }
@@ -151,7 +151,8 @@ pub proof fn only_a_that_clause_follows_the_doer(phrase: Phrase, doer: Subject) 
 // A reader tells who did what by where each name stands, so the two must never change places.
 pub proof fn names_keep_their_parts(phrase: Phrase, doer: Subject, target: Subject) {
   require phrase.parties is some(parties) and parties.doer == doer and parties.target == target
-  require not party_rules.is_pronoun(doer) and not party_rules.is_pronoun(target)
+  require not party_rules.is_subject_or_object_pronoun(doer)
+    and not party_rules.is_subject_or_object_pronoun(target)
   require not phrase.features.is_question
 
   claim if phrase.features.voice == :active {

@@ -2,21 +2,11 @@
 
 import ./features { Voice }
 import ./party_rules
-import ./subject { Pronoun, Subject }
+import ./pronoun { Pronoun }
+import ./subject { Subject }
 
 // Both are kept as the caller gave them, so that "You" has its capital whenever it's the subject.
 pub data Parties { doer: Subject?, target: Subject }
-
-const reflexives: List<(Text, Pronoun)> = [
-  ("myself", :i),
-  ("yourself", :you),
-  ("yourselves", :you),
-  ("himself", :he),
-  ("herself", :she),
-  ("itself", :it),
-  ("ourselves", :we),
-  ("themselves", :they),
-]
 
 // There's none for an active with no doer.
 pub fn Parties.subject(self, voice: Voice) -> Subject? {
@@ -39,20 +29,21 @@ pub fn Parties.object(self) -> Str {
 pub fn Parties.possessive(self) -> Text {
   claim result == party_rules.possessive_of(self)
 
-  if (pronoun_of(@target) else reflexive_of(@target)) is some(pronoun) {
+  name = @target.words()
+  if (subject_or_object_pronoun(@target) else Pronoun.from_reflexive(name)) is some(pronoun) {
     return pronoun.possessive + if @has_reflexive_object() { " own" } else { "" }
   }
 
-  name = @target.words()
   ends_in_s = name.ends_with("s") or name.ends_with("S")
   name + if @target is :plural(_) and ends_in_s { "'" } else { "'s" }
 }
 
 // A reflexive counts as a pronoun here.
 pub fn Parties.has_pronoun_object(self) -> Bool {
-  claim result == (party_rules.is_pronoun(@target) or party_rules.is_reflexive(@target))
+  claim result
+    == (party_rules.is_subject_or_object_pronoun(@target) or party_rules.is_reflexive(@target))
 
-  pronoun_of(@target) is not none or is_reflexive(@target)
+  subject_or_object_pronoun(@target) is not none or is_reflexive(@target)
 }
 
 pub fn Parties.has_reflexive_object(self) -> Bool {
@@ -64,42 +55,36 @@ pub fn Parties.has_reflexive_object(self) -> Bool {
 // The reflexive for a doer who is also the target. Two third persons are taken for different
 // people.
 fn Parties.same_person(self) -> Str? {
-  match (try pronoun_of(try @doer), try pronoun_of(@target)) {
-    (:i, :i) => "myself"
-    (:you, :you) => "yourself"
-    (:we, :we) => "ourselves"
-    else => none
-  }
+  doer = try subject_or_object_pronoun(try @doer)
+  is_same = doer is :i | :you | :we and subject_or_object_pronoun(@target) == doer
+  if is_same { doer.reflexive } else { none }
 }
 
 pub fn is_reflexive(party: Subject) -> Bool {
   claim result == party_rules.is_reflexive(party)
 
-  reflexive_of(party) is not none
-}
-
-// The pronoun that a reflexive goes with.
-fn reflexive_of(party: Subject) -> Pronoun? {
-  reflexives.first_where(((word, _)) => party.words().equals_no_case_ascii(word))?.1
+  Pronoun.from_reflexive(party.words()) is not none
 }
 
 // A party as it's written as an object, or after "by".
 pub fn as_object(party: Subject) -> Str {
   claim result == party_rules.as_object(party)
 
-  if pronoun_of(party) is some(pronoun) { pronoun.object } else { party.words() }
+  if subject_or_object_pronoun(party) is some(pronoun) { pronoun.object } else { party.words() }
 }
 
-fn as_subject(party: Subject) -> Subject { subject_form(party.words()) else party }
+// "Me" becomes "I". Any other party is kept as it was given, even the texts "you" and "it", which
+// are subjects' forms already.
+fn as_subject(party: Subject) -> Subject {
+  if Pronoun.from_object(party.words()) is some(pronoun) and pronoun is not :you | :it {
+    return pronoun.subject
+  }
 
-fn pronoun_of(party: Subject) -> Pronoun? { subject.pronoun(as_subject(party)) }
+  party
+}
 
-// These only count in lower case, since "US" and "Her" may be names.
-table subject_form(word: Str) -> Subject? {
-  "me"   => :i
-  "him"  => :he
-  "her"  => :she
-  "us"   => :we
-  "them" => :they
-  else   => none
+// A doer or a target may be given in either form, since turning changes which one it needs.
+fn subject_or_object_pronoun(party: Subject) -> Pronoun? {
+  word = party.words()
+  Pronoun.from_object(word) else Pronoun.from_subject(word)
 }

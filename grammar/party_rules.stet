@@ -14,7 +14,8 @@ spec fn stands_for(party: Subject, subject: Str, object: Str) -> Bool {
     or party.words() == object
 }
 
-pub spec fn is_pronoun(party: Subject) -> Bool {
+// A doer or a target may be given as "me", which `build` would take for a name.
+pub spec fn is_subject_or_object_pronoun(party: Subject) -> Bool {
   rules.is_subject_pronoun(party) or party.words() is "me" | "him" | "her" | "us" | "them"
 }
 
@@ -153,7 +154,7 @@ pub spec fn tail(verb: Verb, who: Parties, voice: Voice) -> [[u8]] {
 
   if voice == :passive { return later + agent }
 
-  is_light = is_pronoun(who.target) or is_reflexive(who.target)
+  is_light = is_subject_or_object_pronoun(who.target) or is_reflexive(who.target)
   if is_light and is_split_by_pronoun(verb.forms.base, later) { return [object_of(who)] + later }
   later + [object_of(who)]
 }

@@ -1,22 +1,13 @@
 // Who or what a phrase is about, and which verb forms go with that.
 
 import unicode
+import ./pronoun { Pronoun }
 
 // A pronoun, or any other words along with their number, as in `:plural("Ann and Bo")`.
 pub type Subject = i | you | he | she | it | we | they | singular(Text) | plural(Text)
 
 // English verbs only tell three kinds of subject apart: "am", "is" and "are".
 pub type Agreement = first_singular | third_singular | other
-
-pub table Pronoun | agreement: Agreement | object: Str | possessive: Str {
-  i               | :first_singular      | "me"        | "my"
-  you             | :other               | "you"       | "your"
-  he              | :third_singular      | "him"       | "his"
-  she             | :third_singular      | "her"       | "her"
-  it              | :third_singular      | "it"        | "its"
-  we              | :other               | "us"        | "our"
-  they            | :other               | "them"      | "their"
-}
 
 pub fn Subject.words(self) -> Str {
   // The claims about a phrase take its subject from here, so none of a caller's may be lost.
@@ -34,15 +25,11 @@ pub fn Subject.words(self) -> Str {
   }
 }
 
-pub fn Subject.is_you(self) -> Bool { @words().equals_no_case_ascii("you") }
+pub fn Subject.is_you(self) -> Bool { Pronoun.you.has_subject_form(@words()) }
 
-pub fn Subject.is_pronoun(self) -> Bool { pronoun(self) is not none }
-
-// A pronoun may have any capitals, but "IT" is a name.
-pub fn pronoun(subject: Subject) -> Pronoun? {
-  word = subject.words()
-  if word == "IT" { none } else { Pronoun.from_name(word.lower_ascii()) }
-}
+// Says that this is one of the seven subject pronouns. "Me" isn't, since it only stands for "I" as
+// a doer or a target.
+pub fn Subject.is_pronoun(self) -> Bool { Pronoun.from_subject(@words()) is not none }
 
 // A pronoun agrees as itself even when it's given as text, since a feed that puts "You" in place of
 // a name mustn't say "You has".
@@ -55,6 +42,6 @@ pub fn agreement(subject: Subject) -> Agreement {
       or (subject is :plural(_)
         and (word is not "i" | "he" | "she" | "it" or subject.words() == "IT")))
 
-  if pronoun(subject) is some(found) { return found.agreement }
+  if Pronoun.from_subject(subject.words()) is some(found) { return found.agreement }
   if subject is :plural(_) { :other } else { :third_singular }
 }
