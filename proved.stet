@@ -98,8 +98,8 @@ pub fn turn_and_back(phrase: Phrase, voice: Voice) -> Phrase {
   phrase.turn(voice).turn(phrase.features.voice)
 }
 
-// A reader never meets a mark or any other blank, unless it's in a party's own name.
-pub proof fn no_blank_is_shown(phrase: Phrase, who: Parties) {
+// A reader never meets a mark or a stray "_", unless it's in a party's own name.
+pub proof fn no_mark_or_stray_underscore_is_shown(phrase: Phrase, who: Parties) {
   require phrase.parties == who
 
   claim every word in party_rules.tail(phrase.verb, who, phrase.features.voice) {
@@ -108,8 +108,15 @@ pub proof fn no_blank_is_shown(phrase: Phrase, who: Parties) {
       or (who.doer is some(doer) and word == party_rules.as_object(doer))
       or word == "by"
       or any own in unicode.words(phrase.verb.particles) {
-        word == own and not party_rules.is_mark(own) and not party_rules.has_lone_underscore(own)
+        word == own and not party_rules.is_mark(own) and not party_rules.has_stray_underscore(own)
       }
+  }
+
+  // A verb with a stray "_" or a second mark is refused, so taking out the first mark is enough.
+  later = unicode.words(phrase.verb.particles)
+  prove every own in later { not party_rules.has_stray_underscore(own) }
+  if later.find_where(word => party_rules.is_mark(word)) is some(at) {
+    prove every other, own in later { other == at or not party_rules.is_mark(own) }
   }
 }
 

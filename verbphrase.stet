@@ -7,7 +7,9 @@ must only panic explicitly
 
 import unicode
 import ./grammar/chain
+import ./grammar/errors
 import ./grammar/features as grammar
+import ./grammar/marks
 import ./grammar/parties as party
 import ./grammar/party_rules
 import ./grammar/rules
@@ -28,30 +30,7 @@ pub type Parties = party.Parties
 pub type Verb = verbs.Verb
 pub type Forms = forms.Forms
 pub type VerbError = verbs.VerbError
-
-// A request that English has no phrase for.
-pub table GrammarError | message: Str {
-  blank_subject        | "the subject is blank"
-  passive_of_be        | "\"be\" has no passive"
-  subjunctive_question | "a question can't be subjunctive"
-  imperative_question  | "a question can't be imperative"
-  imperative_tense     | "an imperative has to be in the present tense"
-  imperative_subject   | "an imperative's subject has to be \"you\""
-  blank_doer           | "the doer is blank"
-  blank_target         | "the target is blank"
-  active_without_doer  | "an active phrase needs a doer"
-  reflexive_doer       | "the doer can't be reflexive"
-  reflexive_passive    | "a phrase with a reflexive object has no passive"
-  several_marks        | "the verb has more than one \"_\""
-  no_target            | "a phrase with no target can't change its voice"
-  blank_adverb         | "the adverb is blank"
-  stray_underscore     | "the verb has a \"_\" that's neither a mark nor part of a word"
-  possessive_passive   | "a phrase with the mark \"_'s\" has no passive"
-}
-
-pub GrammarError is Shown {
-  fn text(self) -> Text { @message }
-}
+pub type GrammarError = errors.GrammarError
 
 // A phrase, along with what it was built from. It only has parties if it was built with a target.
 pub type Phrase {
@@ -154,23 +133,22 @@ pub fn Phrase.with_target(
   }
 
   parties = Parties { doer, target }
-  if parties_refusal(verb, parties, features.voice) is some(reason) { fail reason }
+  if party_or_mark_refusal(verb, parties, features.voice) is some(reason) { fail reason }
   subject = parties.subject(features.voice) else fail GrammarError.active_without_doer
   if refusal(verb, subject, features) is some(reason) { fail reason }
   Phrase { verb, subject, features, parties, adverb: none }
 }
 
-fn parties_refusal(verb: Verb, parties: Parties, voice: Voice) -> GrammarError? {
+fn party_or_mark_refusal(verb: Verb, parties: Parties, voice: Voice) -> GrammarError? {
   if parties.doer is some(doer) and doer.words().is_empty() { return :blank_doer }
   if parties.target.words().is_empty() { return :blank_target }
 
-  later = unicode.words(verb.particles)
-  if tail.count_marks(later) > 1 { return :several_marks }
+  // A second mark is reported before a misused reflexive, and the marks' other faults after it.
+  mark_refusal = marks.refusal(unicode.words(verb.particles), voice)
+  if mark_refusal == :several_marks { return mark_refusal }
   if parties.doer is some(doer) and party.is_reflexive(doer) { return :reflexive_doer }
   if voice == :passive and parties.has_reflexive_object() { return :reflexive_passive }
-  if tail.has_stray_underscore(later) { return :stray_underscore }
-  if voice == :passive and tail.has_possessive_mark(later) { return :possessive_passive }
-  none
+  mark_refusal
 }
 
 fn refusal(verb: Verb, subject: Subject, features: Features) -> GrammarError? {

@@ -96,13 +96,13 @@ pub spec fn possessive_of(who: Parties) -> [u8] {
 
 pub spec fn is_mark(word: [u8]) -> Bool { word is "_" | "_'s" }
 
-// Says that a word has a "_" that touches no letter, digit or "_". An accent is part of the
-// character before it.
-pub spec fn has_lone_underscore(word: Str) -> Bool {
+// Says that a word is no mark, but has a "_" that touches no letter, digit or "_". An accent is
+// part of the character before it.
+pub spec fn has_stray_underscore(word: Str) -> Bool {
   chars = word.char_list()
     .filter(c => unicode.category(c) is not :nonspacing_mark | :spacing_mark | :enclosing_mark)
 
-  word.has('_') and any at, c in chars {
+  not is_mark(word) and word.has('_') and any at, c in chars {
     c == '_' and not is_in_name(chars.get(at - 1)) and not is_in_name(chars.get(at + 1))
   }
 }
@@ -119,7 +119,7 @@ pub spec fn has_no_phrase(verb: Verb, who: Parties, features: Features) -> Bool 
   who.target.words() == ""
     or (who.doer is some(doer) and (doer.words() == "" or is_reflexive(doer)))
     or later.count(word => is_mark(word)) > 1
-    or (any word in later { has_lone_underscore(word) and not is_mark(word) })
+    or (any word in later { has_stray_underscore(word) })
     or (features.voice == :passive and (has_reflexive_object(who) or later.has("_'s")))
     or rules.has_no_phrase(verb, subject, features)
 }

@@ -124,20 +124,20 @@ table Piece    | text: Str   | is_in_name: Bool {
   heart        | "❤\u{fe0f}" | false
 }
 
-// Every "_" that a reader would take for a blank has to be filled in, or else refused.
-fn expect_no_blank_is_shown(pieces: [Piece]) {
+// Every "_" that isn't part of a word has to be filled in as a mark, or else refused as stray.
+fn expect_filled_in_or_refused(pieces: [Piece]) {
   // The "s" of a possessive is a letter, for a "_" that comes after it.
   ends_in_name = pieces.map(piece => piece.is_in_name or piece is :possessive | :capital | :curly)
-  var blanks = 0
+  var marks_and_strays = 0
   for at, piece in pieces {
     touches = (ends_in_name.get(at - 1) else false) or (pieces.get(at + 1)?.is_in_name else false)
-    if piece == :underscore and not touches { blanks += 1 }
+    if piece == :underscore and not touches { marks_and_strays += 1 }
   }
 
   later = pieces.map(piece => piece.text).join("")
   words = unicode.words(later)
   marks = words.count(word => word is "_" | "_'s")
-  if marks > 1 or blanks > marks {
+  if marks > 1 or marks_and_strays > marks {
     expect clause("tag {later}", ann, bo) fails GrammarError(_)
     expect clause("tag {later}", ann, bo, past_passive) fails GrammarError(_)
     return
@@ -152,9 +152,13 @@ fn expect_no_blank_is_shown(pieces: [Piece]) {
 test "whatever is on each side of a \"_\", it's filled in, refused or part of a word" {
   for before in Piece.all {
     for after in Piece.all {
-      for last in Piece.all { expect_no_blank_is_shown([before, :underscore, after, last]) }
+      for last in Piece.all {
+        expect_filled_in_or_refused([before, :underscore, after, last])
+      }
     }
   }
 }
 
-test "no generated verb shows a blank" (pieces: List<Piece>) { expect_no_blank_is_shown(pieces) }
+test "no generated verb shows a mark or a stray \"_\"" (pieces: List<Piece>) {
+  expect_filled_in_or_refused(pieces)
+}

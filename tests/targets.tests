@@ -174,10 +174,10 @@ test "the object replaces a mark, and a passive drops it" {
 }
 
 test "only a whole word of the verb is a mark" {
-  blank = Subject.singular("_")
+  underscore = Subject.singular("_")
   expect clause("give _ a_b __ _x", ann, :he) == "Ann gives him a_b __ _x"
-  expect clause("add _ to it", blank, blank) == "_ adds _ to it"
-  expect clause("add _ to it", blank, blank, passive) == "_ is added to it by _"
+  expect clause("add _ to it", underscore, underscore) == "_ adds _ to it"
+  expect clause("add _ to it", underscore, underscore, passive) == "_ is added to it by _"
 }
 
 test "a verb with several marks is refused, unless the phrase has no target" {
