@@ -1,6 +1,4 @@
-fn clause(verb: Str, subject: Subject, features: Features) -> Text {
-  build(verb, subject, features).clause()
-}
+import ./tests/helpers { clause, past }
 
 // The clause in the past, the present and the future.
 fn tenses(verb: Str, subject: Subject, features: Features) -> Text {
@@ -276,8 +274,6 @@ test "a negative or a contraction is refused as the verb, however it's written" 
   verb = each("do not disturb", "to not go", "never mind", "should've gone", "let’s go", "donʼt go")
   expect build(verb, :she, negative) fails VerbError.not_a_base_form(_)
 }
-
-const past = Features { tense: :past }
 
 test "\"lie to\" and \"lie about\" have forms of their own" {
   expect build("lie to him", :she, past).text() == "lied to him"

@@ -1,9 +1,8 @@
 // Examples of phrases that have an adverb.
 
 import verbphrase { Features, GrammarError, Phrase, Subject, Verb, build, build_with_target }
+import ./helpers { ann, past }
 
-const ann: Subject = :singular("Ann")
-const past = Features { tense: :past }
 const perfect = Features { aspect: :perfect }
 const question = Features { is_question: true }
 const negative = Features { is_negative: true }
@@ -11,7 +10,12 @@ const contracted = Features { contractions: :everywhere }
 const command = Features { mood: :imperative }
 const subjunctive = Features { mood: :subjunctive }
 
-fn clause(verb: Str, subject: Subject, adverb: Str, features: Features = Features {}) -> Text {
+fn adverb_clause(
+  verb: Str,
+  subject: Subject,
+  adverb: Str,
+  features: Features = Features {},
+) -> Text {
   build(verb, subject, features).with_adverb(adverb).clause()
 }
 
@@ -19,7 +23,7 @@ test "an adverb follows the first helper, with or without the subject, and after
   sent = build("send", :it, Features { ..perfect, voice: :passive }).with_adverb("already")
   expect sent.clause() == "it has already been sent" and sent.text() == "has already been sent"
   expect sent.recast(:future).clause() == "it will already have been sent"
-  expect clause("leave", :she, "ever", Features { ..subjunctive, tense: :future })
+  expect adverb_clause("leave", :she, "ever", Features { ..subjunctive, tense: :future })
     == "she were ever to leave"
 }
 
@@ -34,41 +38,42 @@ test "turning and recasting keep the adverb, and place it afresh" {
 }
 
 test "an adverb follows a question's subject" {
-  expect clause("leave", :she, "already", Features { ..question, aspect: :perfect })
+  expect adverb_clause("leave", :she, "already", Features { ..question, aspect: :perfect })
     == "has she already left"
-  expect clause("leave", :she, "already", Features { ..question, tense: :past })
+  expect adverb_clause("leave", :she, "already", Features { ..question, tense: :past })
     == "did she already leave"
-  expect clause("be late", :they, " almost always ", question) == "are they almost always late"
+  expect adverb_clause("be late", :they, " almost always ", question)
+    == "are they almost always late"
 }
 
 test "an adverb follows \"be\", and comes before any other main verb" {
-  expect clause("be late", :they, " almost always ") == "they are almost always late"
-  expect clause("have a dog", :she, "already", contracted) == "she already has a dog"
-  expect clause("do it", :she, "often") == "she often does it"
-  expect clause("will it", :they, "really", contracted) == "they really will it"
+  expect adverb_clause("be late", :they, " almost always ") == "they are almost always late"
+  expect adverb_clause("have a dog", :she, "already", contracted) == "she already has a dog"
+  expect adverb_clause("do it", :she, "often") == "she often does it"
+  expect adverb_clause("will it", :they, "really", contracted) == "they really will it"
 }
 
 test "an adverb neither makes a contraction nor stops one" {
-  expect clause("leave", :she, "already", Features { ..contracted, aspect: :perfect })
+  expect adverb_clause("leave", :she, "already", Features { ..contracted, aspect: :perfect })
     == "she's already left"
-  expect clause("be late", :she, "always", contracted) == "she's always late"
-  expect clause("be", :she, "already", contracted) == "she is already"
+  expect adverb_clause("be late", :she, "always", contracted) == "she's always late"
+  expect adverb_clause("be", :she, "already", contracted) == "she is already"
 }
 
 test "\"never\" is an adverb like any other" {
-  expect clause("stop", :she, "never") == "she never stops"
-  expect clause("stop", :she, "never", Features { ..contracted, mood: :conditional })
+  expect adverb_clause("stop", :she, "never") == "she never stops"
+  expect adverb_clause("stop", :she, "never", Features { ..contracted, mood: :conditional })
     == "she'd never stop"
-  expect clause("stop", :you, "never", command) == "never stop"
+  expect adverb_clause("stop", :you, "never", command) == "never stop"
 }
 
 test "an adverb comes before a bare \"be\" or \"have\"" {
-  expect clause("be kind", :you, "always", command) == "always be kind"
-  expect clause("send", :it, "always", Features { ..subjunctive, voice: :passive })
+  expect adverb_clause("be kind", :you, "always", command) == "always be kind"
+  expect adverb_clause("send", :it, "always", Features { ..subjunctive, voice: :passive })
     == "it always be sent"
-  expect clause("leave", :they, "already", Features { ..subjunctive, aspect: :perfect })
+  expect adverb_clause("leave", :they, "already", Features { ..subjunctive, aspect: :perfect })
     == "they already have left"
-  expect clause("leave", :they, "already", perfect) == "they have already left"
+  expect adverb_clause("leave", :they, "already", perfect) == "they have already left"
 }
 
 test "an adverb never parts \"not\" from its verb" {
@@ -82,8 +87,9 @@ test "an adverb never parts \"not\" from its verb" {
     ("go", Subject.she, subjunctive, "she should not always go", "she shouldn't always go"),
   )
   denied = Features { ..features, is_negative: true }
-  expect clause(verb, subject, "always", denied) == in_full
-  expect clause(verb, subject, "always", Features { ..denied, contractions: :everywhere }) == short
+  expect adverb_clause(verb, subject, "always", denied) == in_full
+  expect adverb_clause(verb, subject, "always", Features { ..denied, contractions: :everywhere })
+    == short
 }
 
 test "\"still\" and \"probably\" come before a negative statement's first verb" {
@@ -96,13 +102,15 @@ test "\"still\" and \"probably\" come before a negative statement's first verb" 
   expect came.clause() == "she Probably did not come"
   expect came.recast(:future).clause() == "she Probably will not come"
 
-  expect clause("be ready", :they, "still", Features { ..negative, contractions: :everywhere })
-    == "they still aren't ready"
+  expect adverb_clause("be ready", :they, "still", Features {
+    ..negative,
+    contractions: :everywhere,
+  }) == "they still aren't ready"
 }
 
 test "\"still\" doesn't part \"I'm not\", with or without the subject" {
   features = Features { ..negative, aspect: :progressive }
-  expect clause("wait", :i, "still", features) == "I still am not waiting"
+  expect adverb_clause("wait", :i, "still", features) == "I still am not waiting"
 
   waiting =
     build("wait", :i, Features { ..features, contractions: :everywhere }).with_adverb("still")
@@ -111,18 +119,18 @@ test "\"still\" doesn't part \"I'm not\", with or without the subject" {
 
 test "no other phrase or adverb is placed that way" {
   progressive = Features { aspect: :progressive }
-  expect clause("wait", :she, "still", progressive) == "she is still waiting"
-  expect clause("wait", :she, "still", Features {
+  expect adverb_clause("wait", :she, "still", progressive) == "she is still waiting"
+  expect adverb_clause("wait", :she, "still", Features {
     ..progressive,
     is_negative: true,
     is_question: true,
   }) == "is she not still waiting"
 
-  expect clause("wait", :you, "still", Features { ..command, is_negative: true })
+  expect adverb_clause("wait", :you, "still", Features { ..command, is_negative: true })
     == "do not still wait"
 
   adverb = each("always", "most probably", "still,")
-  expect clause("wait", :she, adverb, Features { ..negative, tense: :past })
+  expect adverb_clause("wait", :she, adverb, Features { ..negative, tense: :past })
     == "she did not {adverb} wait"
 }
 

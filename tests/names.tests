@@ -1,10 +1,9 @@
 // Tests of names that are spelled like pronouns.
 
 import verbphrase { Features, Subject, build, build_with_target }
+import ./helpers { ann, past }
 
-const ann: Subject = :singular("Ann")
 const help_desk: Subject = :singular("IT")
-const past = Features { tense: :past }
 const perfect = Features { aspect: :perfect }
 
 test "\"IT\" is never changed, contracted or placed as a pronoun" {

@@ -2,15 +2,7 @@
 
 import unicode
 import verbphrase { Features, GrammarError, Subject, build, build_with_target }
-
-const ann: Subject = :singular("Ann")
-const bo: Subject = :singular("Bo")
-const past = Features { tense: :past }
-const past_passive = Features { tense: :past, voice: :passive }
-
-fn clause(verb: Str, doer: Subject?, target: Subject, features: Features = past) -> Text {
-  build_with_target(verb, doer, target, features).clause()
-}
+import ./helpers { ann, bo, event_clause, past, past_passive }
 
 test "the target's possessive replaces \"_'s\", and the phrase has no passive" {
   (target, owner) = each(
@@ -23,22 +15,33 @@ test "the target's possessive replaces \"_'s\", and the phrase has no passive" {
   liked = build_with_target("like _'s photo", ann, target, past)
   expect liked.clause() == "Ann liked {owner} photo" and liked.text() == "liked {owner} photo"
   expect liked.turn(:passive) fails GrammarError.possessive_passive
-  expect clause("like _'s photo", ann, target, past_passive) fails GrammarError.possessive_passive
+  expect event_clause(
+    "like _'s photo",
+    ann,
+    target,
+    past_passive,
+  ) fails GrammarError.possessive_passive
 }
 
 test "a possessive has \"own\" where the object would be reflexive" {
-  expect clause("comment on _'s post", ann, :singular("Herself")) == "Ann commented on her own post"
-  expect clause("comment on _'s post", :we, :we) == "we commented on our own post"
-  expect clause("comment on _'s post", :she, :she) == "she commented on her post"
+  expect event_clause("comment on _'s post", ann, :singular("Herself"), past)
+    == "Ann commented on her own post"
+  expect event_clause("comment on _'s post", :we, :we, past) == "we commented on our own post"
+  expect event_clause("comment on _'s post", :she, :she, past) == "she commented on her post"
 }
 
 test "a \"_\" that's neither a mark nor part of a word is refused" {
-  expect clause(each("tag _, too", "mention (_)"), ann, bo) fails GrammarError.stray_underscore
-  expect clause("add _ to my_list", ann, bo) == "Ann added Bo to my_list"
+  expect event_clause(
+    each("tag _, too", "mention (_)"),
+    ann,
+    bo,
+    past,
+  ) fails GrammarError.stray_underscore
+  expect event_clause("add _ to my_list", ann, bo, past) == "Ann added Bo to my_list"
 }
 
 test "\"_'s\" counts toward the limit of one mark" {
-  expect clause("add _ to _'s team", ann, bo) fails GrammarError.several_marks
+  expect event_clause("add _ to _'s team", ann, bo, past) fails GrammarError.several_marks
 }
 
 test "a phrase with no target has no marks" {
@@ -57,10 +60,11 @@ test "each pronoun has its possessive, however it's given" {
     (Subject.they, "They", "them", "their"),
   )
   target = each(pronoun, Subject.singular(capitalized), Subject.plural(" {object} "))
-  expect clause("pick up _'s box", ann, target) == "Ann picked up {owner} box"
+  expect event_clause("pick up _'s box", ann, target, past) == "Ann picked up {owner} box"
 
   own = if pronoun is :i | :you | :we { " own" } else { "" }
-  expect clause("pick up _'s box", pronoun, target).ends_with(" picked up {owner}{own} box")
+  expect event_clause("pick up _'s box", pronoun, target, past)
+    .ends_with(" picked up {owner}{own} box")
 }
 
 test "each reflexive has its possessive, in lower case" {
@@ -75,7 +79,7 @@ test "each reflexive has its possessive, in lower case" {
     ("themselves", "their"),
   )
   target = each(Subject.singular(reflexive), Subject.plural(" {reflexive} "))
-  expect clause("like _'s photo", ann, target) == "Ann liked {owner} own photo"
+  expect event_clause("like _'s photo", ann, target, past) == "Ann liked {owner} own photo"
 }
 
 test "only a plural that ends in \"s\" or \"S\" takes a bare apostrophe" {
@@ -87,7 +91,7 @@ test "only a plural that ends in \"s\" or \"S\" takes a bare apostrophe" {
     (Subject.singular("Her"), "Her's"),
     (Subject.singular("_"), "_'s"),
   )
-  expect clause("like _'s", ann, target) == "Ann liked {owner}"
+  expect event_clause("like _'s", ann, target, past) == "Ann liked {owner}"
 }
 
 test "a possessive stays in a contracted negative with \"still\", and after recasting" {
@@ -138,14 +142,14 @@ fn expect_filled_in_or_refused(pieces: [Piece]) {
   words = unicode.words(later)
   marks = words.count(word => word is "_" | "_'s")
   if marks > 1 or marks_and_strays > marks {
-    expect clause("tag {later}", ann, bo) fails GrammarError(_)
-    expect clause("tag {later}", ann, bo, past_passive) fails GrammarError(_)
+    expect event_clause("tag {later}", ann, bo, past) fails GrammarError(_)
+    expect event_clause("tag {later}", ann, bo, past_passive) fails GrammarError(_)
     return
   }
 
   filled =
     words.map(word => if word is "_" | "_'s" { " Bo{word.trim_prefix("_")}" } else { " {word}" })
-  expect clause("tag {later}", ann, bo)
+  expect event_clause("tag {later}", ann, bo, past)
     == "Ann tagged{filled.join("")}{if marks == 0 { " Bo" } else { "" }}"
 }
 

@@ -1,14 +1,11 @@
 // Tests of verbs that have a prefix, or only look as if they had one.
 
 import verbphrase { Features }
-
-fn clause(verb: Str, features: Features) -> Text {
-  verbphrase.build(verb, :singular("Ann"), features).clause()
-}
+import ./helpers { ann, clause }
 
 fn expect_forms(verb: Str, past: Str, ing_form: Str) {
-  expect clause(verb, Features { tense: :past }) == "Ann {past}"
-  expect clause(verb, Features { aspect: :progressive }) == "Ann is {ing_form}"
+  expect clause(verb, ann, Features { tense: :past }) == "Ann {past}"
+  expect clause(verb, ann, Features { aspect: :progressive }) == "Ann is {ing_form}"
 }
 
 test "a verb stays irregular after \"co\" or \"counter\"" {

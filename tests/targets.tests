@@ -1,23 +1,18 @@
 // Examples of phrases that say who did what to whom.
 
 import verbphrase { Features, GrammarError, Phrase, Subject, Verb, VerbError, build_with_target }
+import ./helpers { ann, bo, event_clause, past, past_passive }
 
-const ann: Subject = :singular("Ann")
-const past = Features { tense: :past }
 const passive = Features { voice: :passive }
-const past_passive = Features { tense: :past, voice: :passive }
 const command = Features { mood: :imperative }
-
-fn clause(verb: Str, doer: Subject?, target: Subject, features: Features = Features {}) -> Text {
-  build_with_target(verb, doer, target, features).clause()
-}
 
 test "the doer is the subject of an active, and the target is that of a passive" {
   boxes = Subject.plural("the boxes")
-  expect clause("pick up", ann, boxes, past) == "Ann picked up the boxes"
-  expect clause("pick up", ann, boxes, past_passive) == "the boxes were picked up by Ann"
-  expect clause("lie to", ann, :he, past_passive) == "he was lied to by Ann"
-  expect clause("delete", none, :plural("two photos"), past_passive) == "two photos were deleted"
+  expect event_clause("pick up", ann, boxes, past) == "Ann picked up the boxes"
+  expect event_clause("pick up", ann, boxes, past_passive) == "the boxes were picked up by Ann"
+  expect event_clause("lie to", ann, :he, past_passive) == "he was lied to by Ann"
+  expect event_clause("delete", none, :plural("two photos"), past_passive)
+    == "two photos were deleted"
 }
 
 test "a phrase without its subject still has its object or its \"by\"" {
@@ -43,8 +38,8 @@ test "a pronoun has its object form as an object and after \"by\"" {
     Subject.singular(object),
     Subject.plural(" {object}\n"),
   )
-  expect clause("tag", ann, party) == "Ann tags {object}"
-  expect clause("tag", party, ann, passive) == "Ann is tagged by {object}"
+  expect event_clause("tag", ann, party) == "Ann tags {object}"
+  expect event_clause("tag", party, ann, passive) == "Ann is tagged by {object}"
 }
 
 test "an object pronoun becomes a subject that agrees and contracts" {
@@ -52,29 +47,30 @@ test "an object pronoun becomes a subject that agrees and contracts" {
     each(("me", "I'm"), ("him", "he's"), ("her", "she's"), ("us", "we're"), ("them", "they're"))
   party = each(Subject.singular(text), Subject.plural(" {text} "))
   features = Features { aspect: :progressive, contractions: :everywhere }
-  expect clause("tag", party, ann, features) == "{start} tagging Ann"
-  expect clause("tag", ann, party, Features { ..features, voice: :passive })
+  expect event_clause("tag", party, ann, features) == "{start} tagging Ann"
+  expect event_clause("tag", ann, party, Features { ..features, voice: :passive })
     == "{start} being tagged by Ann"
 }
 
 test "an object pronoun with a capital is a name, and other text only loses the space around it" {
   name = each("Me", "HIM", "Her", "US", "Them", "me  and You")
   party = Subject.singular("\t{name} ")
-  expect clause("tag", party, party) == "{name} tags {name}"
-  expect clause("tag", party, party, passive) == "{name} is tagged by {name}"
+  expect event_clause("tag", party, party) == "{name} tags {name}"
+  expect event_clause("tag", party, party, passive) == "{name} is tagged by {name}"
 }
 
 // With no target, "me" is a name like any other.
 expect verbphrase.build("go", :singular("me")).clause() == "me goes"
 
 test "an object lets a pronoun join \"be\", since that's no longer the last word" {
-  expect clause("be", :it, :i, Features { contractions: :everywhere }) == "it's me"
+  expect event_clause("be", :it, :i, Features { contractions: :everywhere }) == "it's me"
 }
 
 test "a command goes by the subject of its voice" {
-  expect clause("tag", :singular("You"), ann, command) == "tag Ann"
-  expect clause("guide", ann, :you, Features { ..command, voice: :passive }) == "be guided by Ann"
-  expect clause("tag", ann, :you, command) fails GrammarError.imperative_subject
+  expect event_clause("tag", :singular("You"), ann, command) == "tag Ann"
+  expect event_clause("guide", ann, :you, Features { ..command, voice: :passive })
+    == "be guided by Ann"
+  expect event_clause("tag", ann, :you, command) fails GrammarError.imperative_subject
 }
 
 test "recasting keeps the doer and the target" {
@@ -86,13 +82,13 @@ test "recasting keeps the doer and the target" {
 test "a blank party is refused in either voice, and so is an active with no doer" {
   blank = each(Subject.singular(" "), Subject.plural(""), Subject.singular("\u{a0}\n"))
   features = each(past, past_passive)
-  expect clause("tag", ann, blank, features) fails GrammarError.blank_target
-  expect clause("tag", blank, ann, features) fails GrammarError.blank_doer
-  expect clause("tag", none, ann) fails GrammarError.active_without_doer
+  expect event_clause("tag", ann, blank, features) fails GrammarError.blank_target
+  expect event_clause("tag", blank, ann, features) fails GrammarError.blank_doer
+  expect event_clause("tag", none, ann) fails GrammarError.active_without_doer
 }
 
-expect clause("be proud of", :she, :he, passive) fails GrammarError.passive_of_be
-expect clause("must", :she, :he) fails VerbError.not_a_base_form("must")
+expect event_clause("be proud of", :she, :he, passive) fails GrammarError.passive_of_be
+expect event_clause("must", :she, :he) fails VerbError.not_a_base_form("must")
 
 test "a request with several faults in its parties and marks is refused for the first of them" {
   (verb, doer, target, reason) = each(
@@ -104,7 +100,7 @@ test "a request with several faults in its parties and marks is refused for the 
     ("like _'s (_)", "Ann", "Bo", GrammarError.stray_underscore),
     ("be _'s friend", "Ann", "Bo", GrammarError.possessive_passive),
   )
-  answer = clause(verb, :singular(doer), :singular(target), past_passive) catch e { "{e}" }
+  answer = event_clause(verb, :singular(doer), :singular(target), past_passive) catch e { "{e}" }
   expect answer == reason.message
 }
 
@@ -130,15 +126,15 @@ test "I, you and we are reflexive with themselves, however each is given" {
   doer = each(pronoun, Subject.singular(texts[0]), Subject.plural(texts[1]))
   target = each(pronoun, Subject.plural(texts[0]), Subject.singular(texts[1]))
   expect build_with_target("blame", doer, target).text() == "blame {object}"
-  expect clause("blame", doer, target, passive) fails GrammarError.reflexive_passive
+  expect event_clause("blame", doer, target, passive) fails GrammarError.reflexive_passive
 }
 
 test "any other two parties are different people" {
-  expect clause("blame", :she, :she) == "she blames her"
-  expect clause("blame", :they, :they, passive) == "they are blamed by them"
-  expect clause("blame", ann, ann) == "Ann blames Ann"
-  expect clause("blame", :i, :we) == "I blame us"
-  expect clause("blame", :we, :singular("US")) == "we blame US"
+  expect event_clause("blame", :she, :she) == "she blames her"
+  expect event_clause("blame", :they, :they, passive) == "they are blamed by them"
+  expect event_clause("blame", ann, ann) == "Ann blames Ann"
+  expect event_clause("blame", :i, :we) == "I blame us"
+  expect event_clause("blame", :we, :singular("US")) == "we blame US"
 }
 
 test "a reflexive is written as it's given, and can only be an object" {
@@ -153,36 +149,45 @@ test "a reflexive is written as it's given, and can only be an object" {
     "themselves",
   )
   reflexive = each(Subject.singular(word), Subject.plural(" {word} "))
-  expect clause("blame", :you, reflexive) == "you blame {word}"
-  expect clause("blame", ann, reflexive, passive) fails GrammarError.reflexive_passive
-  expect clause("blame", none, reflexive, passive) fails GrammarError.reflexive_passive
-  expect clause("blame", reflexive, ann, each(past, passive)) fails GrammarError.reflexive_doer
+  expect event_clause("blame", :you, reflexive) == "you blame {word}"
+  expect event_clause("blame", ann, reflexive, passive) fails GrammarError.reflexive_passive
+  expect event_clause("blame", none, reflexive, passive) fails GrammarError.reflexive_passive
+  expect event_clause(
+    "blame",
+    reflexive,
+    ann,
+    each(past, passive),
+  ) fails GrammarError.reflexive_doer
 }
 
-expect clause("blame", :singular("Ann herself"), :singular("self"), passive)
+expect event_clause("blame", :singular("Ann herself"), :singular("self"), passive)
   == "self is blamed by Ann herself"
 
 test "the object replaces a mark, and a passive drops it" {
-  bo = Subject.singular("Bo")
-  expect clause("add\u{a0}_\tto the team", ann, bo) == "Ann adds Bo to the team"
-  expect clause("add _ to the team", ann, bo, passive) == "Bo is added to the team by Ann"
-  expect clause("take care of _ today", ann, :it) == "Ann takes care of it today"
-  expect clause("pick _ up", ann, bo) == "Ann picks Bo up"
-  expect clause("run up _", ann, :it) == "Ann runs up it"
-  expect clause("login _ again", ann, bo) == "Ann logs in Bo again"
-  expect clause("tag _", none, bo, passive) == "Bo is tagged"
+  expect event_clause("add\u{a0}_\tto the team", ann, bo) == "Ann adds Bo to the team"
+  expect event_clause("add _ to the team", ann, bo, passive) == "Bo is added to the team by Ann"
+  expect event_clause("take care of _ today", ann, :it) == "Ann takes care of it today"
+  expect event_clause("pick _ up", ann, bo) == "Ann picks Bo up"
+  expect event_clause("run up _", ann, :it) == "Ann runs up it"
+  expect event_clause("login _ again", ann, bo) == "Ann logs in Bo again"
+  expect event_clause("tag _", none, bo, passive) == "Bo is tagged"
 }
 
 test "only a whole word of the verb is a mark" {
   underscore = Subject.singular("_")
-  expect clause("give _ a_b __ _x", ann, :he) == "Ann gives him a_b __ _x"
-  expect clause("add _ to it", underscore, underscore) == "_ adds _ to it"
-  expect clause("add _ to it", underscore, underscore, passive) == "_ is added to it by _"
+  expect event_clause("give _ a_b __ _x", ann, :he) == "Ann gives him a_b __ _x"
+  expect event_clause("add _ to it", underscore, underscore) == "_ adds _ to it"
+  expect event_clause("add _ to it", underscore, underscore, passive) == "_ is added to it by _"
 }
 
 test "a verb with several marks is refused, unless the phrase has no target" {
   later = each("_ to _", "_ _", "_ _ _")
-  expect clause("introduce {later}", ann, :he, each(past, passive)) fails GrammarError.several_marks
+  expect event_clause(
+    "introduce {later}",
+    ann,
+    :he,
+    each(past, passive),
+  ) fails GrammarError.several_marks
   expect verbphrase.build("introduce {later}", :she).text() == "introduces {later}"
 }
 
@@ -204,11 +209,11 @@ test "a pronoun or a reflexive comes before a lone particle, and a name comes af
     ("CHECKIN", "checked", "in"),
     ("setup", "set", "up"),
   )
-  expect clause(verb, ann, each(Subject.he, :singular("HE"), :singular("him")), past)
+  expect event_clause(verb, ann, each(Subject.he, :singular("HE"), :singular("him")), past)
     == "Ann {start} him {particle}"
-  expect clause(verb, :i, :i, past) == "I {start} myself {particle}"
-  expect clause(verb, ann, :singular("Herself"), past) == "Ann {start} Herself {particle}"
-  expect clause(verb, ann, :singular("Him"), past) == "Ann {start} {particle} Him"
+  expect event_clause(verb, :i, :i, past) == "I {start} myself {particle}"
+  expect event_clause(verb, ann, :singular("Herself"), past) == "Ann {start} Herself {particle}"
+  expect event_clause(verb, ann, :singular("Him"), past) == "Ann {start} {particle} Him"
 }
 
 test "a pronoun comes after any other words" {
@@ -226,7 +231,7 @@ test "a pronoun comes after any other words" {
     "look upon",
     "give up,",
   )
-  expect clause(verb, :they, :it) == "they {verb} it"
+  expect event_clause(verb, :they, :it) == "they {verb} it"
 }
 
 test "the capitals of a verb with given forms don't move its object" {
@@ -250,12 +255,13 @@ test "the clause has each party once, and all of the verb's words but the mark" 
   statement = Features { ..features, mood: :indicative }
   verb = "log {words.join(" ")}"
   if later.count(word => word == :mark) > 1 {
-    expect clause(verb, ann, target, statement) fails GrammarError.several_marks
+    expect event_clause(verb, ann, target, statement) fails GrammarError.several_marks
     return
   }
 
   // An apostrophe parts a pronoun from its verb, as in "they've".
-  shown = clause(verb, ann, target, statement).replace("'", " ").split(' ').map(word => copy word)
+  shown =
+    event_clause(verb, ann, target, statement).replace("'", " ").split(' ').map(word => copy word)
   expect shown.count(word => word == "Ann") == 1
     and shown.count(word => names.words().has(word)) == 1
   expect not shown.has("_") and not shown.has("")

@@ -1,9 +1,7 @@
 // Examples of events that are told in both voices.
 
 import verbphrase { Features, GrammarError, Phrase, Subject, Verb, build, build_with_target }
-
-const ann: Subject = :singular("Ann")
-const past = Features { tense: :past }
+import ./helpers { ann, bo, past }
 
 // An active's clause, and then that of its passive.
 fn both_ways(active: Phrase) -> (Text, Text) { (active.clause(), active.turn(:passive).clause()) }
@@ -96,7 +94,6 @@ test "a phrase with no target only has the voice that it was built in" {
 }
 
 const telling = "tell _ that the file was deleted"
-const bo: Subject = :singular("Bo")
 
 test "a doer comes before a \"that\" that follows the mark" {
   told = build_with_target(telling, ann, bo, past)
