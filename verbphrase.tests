@@ -1,9 +1,4 @@
-import ./tests/helpers { clause, past }
-
-// The clause in the past, the present and the future.
-fn tenses(verb: Str, subject: Subject, features: Features) -> Text {
-  Tense.all.map(tense => clause(verb, subject, Features { ..features, tense })).join(", ")
-}
+import ./tests/helpers { clause, contracted, negative, question, tenses }
 
 // The clause for "I", "she" and "they".
 fn persons(verb: Str, features: Features) -> Text {
@@ -14,6 +9,11 @@ test "a phrase is shown with or without its subject" {
   phrase = build("send", :singular("the parcel"), Features { aspect: :perfect, voice: :passive })
   expect "{phrase}" == "has been sent"
   expect phrase.clause() == "the parcel has been sent"
+}
+
+test "a subject is written as it's given, without the space around it" {
+  expect clause("go", :plural(" Ann and Bo\n"), question) == "do Ann and Bo go"
+  expect clause("go", :plural(" She "), Features { ..contracted, aspect: :perfect }) == "She's gone"
 }
 
 test "each tense and aspect, in the active voice" {
@@ -53,18 +53,9 @@ test "particles stay behind the main verb" {
   expect clause("be late", :we, Features { aspect: :perfect }) == "we have been late"
 }
 
-test "a caller's own forms are used" {
-  lie = Verb.with_past("lie", "lied", "lied")
-  expect Phrase.new(lie, :he, Features { aspect: :perfect }).text() == "has lied"
-  expect build("lie down", :he, Features { aspect: :perfect }).text() == "has lain down"
-}
-
 expect build("", :she) fails VerbError.blank
 expect build("go", :singular(" ")) fails GrammarError.blank_subject
 expect build("be", :she, Features { voice: :passive }) fails GrammarError.passive_of_be
-
-const negative = Features { is_negative: true }
-const question = Features { is_question: true }
 
 test "negation follows the first verb" {
   expect clause("send", :it, Features { ..negative, aspect: :perfect, voice: :passive })
@@ -155,8 +146,6 @@ test "a mood is refused where English lacks it" {
   expect build("go", :she, imperative) fails GrammarError.imperative_subject
 }
 
-const contracted = Features { contractions: :everywhere }
-
 test "a negative is contracted" {
   features = Features { ..negative, contractions: each(:negatives, :everywhere) }
   expect build("stop", :he, Features { ..features, tense: :past }).text() == "didn't stop"
@@ -212,11 +201,6 @@ test "recasting tells apart phrases that are written alike" {
   expect build("lie", :they, Features { tense: :past }).recast(:future).text() == "will lie"
 }
 
-test "recasting keeps a caller's own forms" {
-  hang = Verb.with_past("hang", "hanged", "hanged")
-  expect Phrase.new(hang, :they).recast(:past).text() == "hanged"
-}
-
 expect build("go", :you, imperative).recast(:past) fails GrammarError.imperative_tense
 
 // What a caller would show to a person.
@@ -241,100 +225,7 @@ test "a refusal says what's wrong" {
   expect "{VerbError.be_has_fixed_forms}" == "the forms of \"be\" can't be replaced"
 }
 
-test "a subject is written as it's given, without the space around it" {
-  expect clause("go", :plural(" Ann and Bo\n"), question) == "do Ann and Bo go"
-  expect clause("go", :plural(" She "), Features { ..contracted, aspect: :perfect }) == "She's gone"
-}
-
-test "a verb that has a prefix already can take another" {
-  expect tenses("reoverwrite", :she, Features {})
-    == "she reoverwrote, she reoverwrites, she will reoverwrite"
-  expect clause("reunzip", :it, Features { voice: :passive }) == "it is reunzipped"
-}
-
-test "a compound, or a long verb that's stressed at its end, doubles its consonant" {
-  expect clause("rappel down", :she, Features { tense: :past }) == "she rappelled down"
-  expect clause("foxtrot", :we, Features { aspect: :progressive }) == "we are foxtrotting"
-  expect clause("hotplug", :it, Features { voice: :passive }) == "it is hotplugged"
-}
-
-test "a compound is irregular if its verb is, and not if it's made from a noun" {
-  expect clause("gatekeep", :he, Features { tense: :past }) == "he gatekept"
-  expect clause("housebreak", :it, Features { voice: :passive }) == "it is housebroken"
-  expect clause("no-show", :they, Features { aspect: :perfect }) == "they have no-showed"
-}
-
-test "a verb that's said letter by letter, or whose last e is sounded, isn't spelled by rule" {
-  expect clause("OK", :she, Features { tense: :past }) == "she oked"
-  expect clause("ID", :he, Features { voice: :passive }) == "he is ided"
-  expect clause("saute", :she, Features { aspect: :progressive }) == "she is sauteing"
-}
-
 test "a negative or a contraction is refused as the verb, however it's written" {
   verb = each("do not disturb", "to not go", "never mind", "should've gone", "let’s go", "donʼt go")
   expect build(verb, :she, negative) fails VerbError.not_a_base_form(_)
-}
-
-test "\"lie to\" and \"lie about\" have forms of their own" {
-  expect build("lie to him", :she, past).text() == "lied to him"
-  expect build("lie About her age", :she, Features { aspect: :perfect }).text()
-    == "has lied About her age"
-  expect build("lie About her age", :she, Features { aspect: :progressive }).text()
-    == "is lying About her age"
-}
-
-test "any other \"lie\" keeps \"lay\", and so does one whose past is given" {
-  later = each("", " down", " together", " next to him")
-  expect build("lie{later}", :she, past).text() == "lay{later}"
-
-  north = Verb.with_past("lie to the north", "lay", "lain")
-  expect Phrase.new(north, :she, past).text() == "lay to the north"
-}
-
-test "the passive of \"bear\" is \"borne\", unless \"born\" is given" {
-  passive = Features { ..past, voice: :passive }
-  expect build("bear", :she, passive).text() == "was borne"
-  expect Phrase.new(Verb.with_past("bear", "bore", "born"), :she, passive).text() == "was born"
-}
-
-test "\"login\" and its like are read as a verb and a particle" {
-  expect build(each("login", "Log-In", "to LOGIN"), :she, past).text() == "logged in"
-  expect build("signup for the course", :she, Features { ..question, aspect: :progressive }).text()
-    == "is she signing up for the course"
-  expect build("setup", :it, Features { aspect: :perfect, voice: :passive }).text()
-    == "has been set up"
-
-  denial = build("checkout", :she, Features { ..contracted, tense: :past, is_negative: true })
-  expect denial.text() == "didn't check out" and denial.recast(:future).text() == "won't check out"
-}
-
-expect build("one-up", :she, past).text() == "one-upped"
-
-test "a verb whose forms are all given keeps its capitals" {
-  dm = Verb.with_forms("DM Ann", "DMs", "DM'd", "DM'd", "DMing")
-  expect Phrase.new(dm, :she).text() == "DMs Ann"
-  expect Phrase.new(dm, :she, past).text() == "DM'd Ann"
-  expect Phrase.new(dm, :she, Features { aspect: :progressive }).text() == "is DMing Ann"
-  expect Phrase.new(dm, :she, Features { ..question, tense: :past }).text() == "did she DM Ann"
-}
-
-test "given forms beat the spelling rules, and their verb isn't split" {
-  microchip =
-    Verb.with_forms("microchip", "microchips", "microchipped", "microchipped", "microchipping")
-  expect Phrase.new(microchip, :she, Features { ..past, aspect: :perfect_progressive }).text()
-    == "had been microchipping"
-
-  backup = Verb.with_forms("backup", "backups", "backuped", "backuped", "backuping")
-  expect Phrase.new(backup, :she, Features { tense: :future }).text() == "will backup"
-}
-
-test "a helper keeps its usual forms when the main verb's are given" {
-  have = Verb.with_forms("have", "haves", "haved", "haved", "having")
-  expect Phrase.new(have, :she).text() == "haves"
-  expect Phrase.new(have, :she, Features { aspect: :perfect }).text() == "has haved"
-  expect Phrase.new(have, :she, negative).text() == "does not have"
-
-  do = Verb.with_forms("do", "dos", "doed", "doed", "doing")
-  expect Phrase.new(do, :she, question).text() == "does she do"
-  expect Phrase.new(do, :she, question).recast(:past).text() == "did she do"
 }

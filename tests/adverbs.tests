@@ -1,12 +1,9 @@
 // Examples of phrases that have an adverb.
 
 import verbphrase { Features, GrammarError, Phrase, Subject, Verb, build, build_with_target }
-import ./helpers { ann, past }
+import ./helpers { ann, contracted, negative, past, question }
 
 const perfect = Features { aspect: :perfect }
-const question = Features { is_question: true }
-const negative = Features { is_negative: true }
-const contracted = Features { contractions: :everywhere }
 const command = Features { mood: :imperative }
 const subjunctive = Features { mood: :subjunctive }
 

@@ -3,6 +3,7 @@
 // both.
 
 import verbphrase { Features }
+import ./helpers { clause }
 
 // Each line has a verb, its "s" form, its past, its past participle and its "ing" form.
 const dictionary = [
@@ -345,4 +346,10 @@ test "every prefix keeps every verb's forms, unless the longer verb has its own"
     expect forms_in_phrases("{prefix}{base}")
       == dictionary[at].words().map(form => "{prefix}{form}")
   }
+}
+
+test "a verb that's said letter by letter, or whose last e is sounded, isn't spelled by rule" {
+  expect clause("OK", :she, Features { tense: :past }) == "she oked"
+  expect clause("ID", :he, Features { voice: :passive }) == "he is ided"
+  expect clause("saute", :she, Features { aspect: :progressive }) == "she is sauteing"
 }

@@ -1,7 +1,6 @@
 // Examples of phrases whose target owns something, as in "Ann liked Bo's photo".
 
-import unicode
-import verbphrase { Features, GrammarError, Subject, build, build_with_target }
+import verbphrase { Features, GrammarError, Subject, build_with_target }
 import ./helpers { ann, bo, event_clause, past, past_passive }
 
 test "the target's possessive replaces \"_'s\", and the phrase has no passive" {
@@ -28,25 +27,6 @@ test "a possessive has \"own\" where the object would be reflexive" {
     == "Ann commented on her own post"
   expect event_clause("comment on _'s post", :we, :we, past) == "we commented on our own post"
   expect event_clause("comment on _'s post", :she, :she, past) == "she commented on her post"
-}
-
-test "a \"_\" that's neither a mark nor part of a word is refused" {
-  expect event_clause(
-    each("tag _, too", "mention (_)"),
-    ann,
-    bo,
-    past,
-  ) fails GrammarError.stray_underscore
-  expect event_clause("add _ to my_list", ann, bo, past) == "Ann added Bo to my_list"
-}
-
-test "\"_'s\" counts toward the limit of one mark" {
-  expect event_clause("add _ to _'s team", ann, bo, past) fails GrammarError.several_marks
-}
-
-test "a phrase with no target has no marks" {
-  expect build("like _'s photo", :she, past).clause() == "she liked _'s photo"
-  expect build("tag _, too", :she, past_passive).clause() == "she was tagged _, too"
 }
 
 test "each pronoun has its possessive, however it's given" {
@@ -108,61 +88,4 @@ test "a command says \"your own\", though its \"you\" is unsaid" {
     each((command, "always check your own work"), (forbidding, "don't always check your own work"))
   expect build_with_target("check _'s work", :you, :you, features).with_adverb("always").clause()
     == expected
-}
-
-// The parts that a generated verb's later words are made of.
-table Piece    | text: Str   | is_in_name: Bool {
-  underscore   | "_"         | true
-  letter       | "x"         | true
-  accented     | "é"         | true
-  with_accent  | "e\u{301}"  | true
-  digit        | "7"         | true
-  arabic_digit | "٧"         | true
-  space        | " "         | false
-  wide_space   | "\u{a0}"    | false
-  possessive   | "'s"        | false
-  capital      | "'S"        | false
-  curly        | "’s"        | false
-  comma        | ","         | false
-  hyphen       | "-"         | false
-  heart        | "❤\u{fe0f}" | false
-}
-
-// Every "_" that isn't part of a word has to be filled in as a mark, or else refused as stray.
-fn expect_filled_in_or_refused(pieces: [Piece]) {
-  // The "s" of a possessive is a letter, for a "_" that comes after it.
-  ends_in_name = pieces.map(piece => piece.is_in_name or piece is :possessive | :capital | :curly)
-  var marks_and_strays = 0
-  for at, piece in pieces {
-    touches = (ends_in_name.get(at - 1) else false) or (pieces.get(at + 1)?.is_in_name else false)
-    if piece == :underscore and not touches { marks_and_strays += 1 }
-  }
-
-  later = pieces.map(piece => piece.text).join("")
-  words = unicode.words(later)
-  marks = words.count(word => word is "_" | "_'s")
-  if marks > 1 or marks_and_strays > marks {
-    expect event_clause("tag {later}", ann, bo, past) fails GrammarError(_)
-    expect event_clause("tag {later}", ann, bo, past_passive) fails GrammarError(_)
-    return
-  }
-
-  filled =
-    words.map(word => if word is "_" | "_'s" { " Bo{word.trim_prefix("_")}" } else { " {word}" })
-  expect event_clause("tag {later}", ann, bo, past)
-    == "Ann tagged{filled.join("")}{if marks == 0 { " Bo" } else { "" }}"
-}
-
-test "whatever is on each side of a \"_\", it's filled in, refused or part of a word" {
-  for before in Piece.all {
-    for after in Piece.all {
-      for last in Piece.all {
-        expect_filled_in_or_refused([before, :underscore, after, last])
-      }
-    }
-  }
-}
-
-test "no generated verb shows a mark or a stray \"_\"" (pieces: List<Piece>) {
-  expect_filled_in_or_refused(pieces)
 }

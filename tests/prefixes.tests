@@ -1,7 +1,7 @@
 // Tests of verbs that have a prefix, or only look as if they had one.
 
 import verbphrase { Features }
-import ./helpers { ann, clause }
+import ./helpers { ann, clause, tenses }
 
 fn expect_forms(verb: Str, past: Str, ing_form: Str) {
   expect clause(verb, ann, Features { tense: :past }) == "Ann {past}"
@@ -34,4 +34,10 @@ const unprefixed = """
 
 test "no other word is taken for a prefix and a verb" {
   for verb in unprefixed.words() { expect_forms(verb, "{verb}ed", "{verb}ing") }
+}
+
+test "a verb that has a prefix already can take another" {
+  expect tenses("reoverwrite", :she, Features {})
+    == "she reoverwrote, she reoverwrites, she will reoverwrite"
+  expect clause("reunzip", :it, Features { voice: :passive }) == "it is reunzipped"
 }

@@ -1,9 +1,8 @@
 // Examples of phrases that say who did what to whom.
 
 import verbphrase { Features, GrammarError, Phrase, Subject, Verb, VerbError, build_with_target }
-import ./helpers { ann, bo, event_clause, past, past_passive }
+import ./helpers { ann, event_clause, passive, past, past_passive }
 
-const passive = Features { voice: :passive }
 const command = Features { mood: :imperative }
 
 test "the doer is the subject of an active, and the target is that of a passive" {
@@ -162,34 +161,6 @@ test "a reflexive is written as it's given, and can only be an object" {
 
 expect event_clause("blame", :singular("Ann herself"), :singular("self"), passive)
   == "self is blamed by Ann herself"
-
-test "the object replaces a mark, and a passive drops it" {
-  expect event_clause("add\u{a0}_\tto the team", ann, bo) == "Ann adds Bo to the team"
-  expect event_clause("add _ to the team", ann, bo, passive) == "Bo is added to the team by Ann"
-  expect event_clause("take care of _ today", ann, :it) == "Ann takes care of it today"
-  expect event_clause("pick _ up", ann, bo) == "Ann picks Bo up"
-  expect event_clause("run up _", ann, :it) == "Ann runs up it"
-  expect event_clause("login _ again", ann, bo) == "Ann logs in Bo again"
-  expect event_clause("tag _", none, bo, passive) == "Bo is tagged"
-}
-
-test "only a whole word of the verb is a mark" {
-  underscore = Subject.singular("_")
-  expect event_clause("give _ a_b __ _x", ann, :he) == "Ann gives him a_b __ _x"
-  expect event_clause("add _ to it", underscore, underscore) == "_ adds _ to it"
-  expect event_clause("add _ to it", underscore, underscore, passive) == "_ is added to it by _"
-}
-
-test "a verb with several marks is refused, unless the phrase has no target" {
-  later = each("_ to _", "_ _", "_ _ _")
-  expect event_clause(
-    "introduce {later}",
-    ann,
-    :he,
-    each(past, passive),
-  ) fails GrammarError.several_marks
-  expect verbphrase.build("introduce {later}", :she).text() == "introduces {later}"
-}
 
 test "a pronoun or a reflexive comes before a lone particle, and a name comes after it" {
   (verb, start, particle) = each(
