@@ -94,7 +94,7 @@ const conditional = Features { mood: :conditional }
 const subjunctive = Features { mood: :subjunctive }
 const imperative = Features { mood: :imperative }
 
-test "the conditional" {
+test "the conditional takes \"would\", and \"would have\" in the past" {
   expect tenses("go", :she, conditional) == "she would have gone, she would go, she would go"
   expect clause("go", :she, Features { ..conditional, tense: :past, aspect: :perfect })
     == "she would have gone"
@@ -102,7 +102,7 @@ test "the conditional" {
     == "would it be sent"
 }
 
-test "the subjunctive" {
+test "the subjunctive has its own form in each tense, whatever the subject" {
   expect tenses("go", :she, subjunctive) == "she went, she go, she were to go"
   expect tenses("send", :it, Features { ..subjunctive, voice: :passive })
     == "it were sent, it be sent, it were to be sent"
@@ -111,7 +111,7 @@ test "the subjunctive" {
   expect persons("be", Features { ..subjunctive, tense: :past }) == "I were, she were, they were"
 }
 
-test "the negative subjunctive" {
+test "a negative subjunctive takes \"should\" in the present alone" {
   features = Features { ..subjunctive, is_negative: true }
   expect tenses("go", :she, features) == "she did not go, she should not go, she were not to go"
   expect tenses("be", :i, features) == "I were not, I should not be, I were not to be"
@@ -177,7 +177,7 @@ test "a pronoun joins its helper" {
   expect clause("go", :singular("You"), Features { ..contracted, mood: :conditional }) == "You'd go"
 }
 
-test "nothing else joins its subject" {
+test "a subject only joins its verb if it's a pronoun, and the verb and the features allow it" {
   expect clause("have a dog", :she, contracted) == "she has a dog"
   expect clause("will it", :they, contracted) == "they will it"
   expect clause("be", :she, contracted) == "she is"
@@ -209,7 +209,7 @@ fn complaint(verb: Str, subject: Subject, features: Features = Features {}) -> T
   "none"
 }
 
-test "a refusal says what's wrong" {
+test "a refusal of a verb, a subject or a mood says what's wrong" {
   expect complaint(" ", :she) == "the verb is blank"
   expect complaint("stop!", :she) == "\"stop!\" isn't a word"
   expect complaint("Was", :she) == "\"was\" isn't the base form of a main verb"

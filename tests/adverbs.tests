@@ -114,7 +114,7 @@ test "\"still\" doesn't part \"I'm not\", with or without the subject" {
   expect waiting.clause() == "I'm not still waiting" and waiting.text() == "am not still waiting"
 }
 
-test "no other phrase or adverb is placed that way" {
+test "only a negative statement puts \"still\" first, and only when that's the whole adverb" {
   progressive = Features { aspect: :progressive }
   expect adverb_clause("wait", :she, "still", progressive) == "she is still waiting"
   expect adverb_clause("wait", :she, "still", Features {
@@ -187,7 +187,7 @@ test "any adverb is shown once, and taking it out leaves the phrase as it was" (
   expect_only_the_adverb_is_added("<{middle}{subject.words()}>", subject, features)
 }
 
-test "so it is with \"still\" and \"probably\"" (features: Features) {
+test "\"still\" and \"probably\" are shown once, and change no other word" (features: Features) {
   subject = each(Subject.i, Subject.singular("i"), Subject.she, ann)
   expect_only_the_adverb_is_added(each("still", "Probably"), subject, features)
 }

@@ -110,8 +110,8 @@ fn model_chain(verb: Sample, subject: Str, features: Features) -> Text {
   }
 }
 
-// Returns the phrase's text and its clause.
-fn model(
+// Returns the phrase's text and its clause, with nothing contracted.
+fn model_in_full(
   verb: Sample,
   particles: Str,
   subject: Str,
@@ -121,7 +121,7 @@ fn model(
   chain = model_chain(verb, subject, features)
   first = chain.cut(' ').0
   is_helper_or_be = chain.has(' ') or ["am", "is", "are", "was", "were", "be"].has(first)
-  is_bare = ["be", "have"].has(first)
+  is_tenseless_be_or_have = ["be", "have"].has(first)
     and (features.mood == :imperative
       or (features.mood, features.tense) == (:subjunctive, :present))
   is_negative_statement =
@@ -132,7 +132,8 @@ fn model(
     some(word)
       if is_negative_statement and not says_im_not and word.lower_ascii() is "still" | "probably" =>
         ("{word} ", "")
-    some(word) if features.is_question or (is_helper_or_be and not is_bare) => ("", " {word}")
+    some(word) if features.is_question or (is_helper_or_be and not is_tenseless_be_or_have) =>
+      ("", " {word}")
     some(word) => ("{word} ", "")
   }
 
@@ -196,7 +197,7 @@ test "a contraction changes no word, and leaves no \"not\" but that of \"am not\
   contractions = each(Contractions.negatives, Contractions.everywhere)
   for (subject, name) in subjects {
     for features in all_features().filter(features => is_english(verb, name, features)) {
-      in_full = model(verb, verb.particles, name, features).1
+      in_full = model_in_full(verb, verb.particles, name, features).1
       short = verbphrase.build("{verb.name}{verb.particles}", subject, Features {
         ..features,
         contractions,
@@ -238,28 +239,31 @@ fn with_short_pronoun(clause: Str, pronoun: Str) -> Text {
   clause
 }
 
-fn contracted_model(
+// Returns the phrase's text and its clause, contracted as its features ask.
+fn model(
   verb: Sample,
   particles: Str,
   subject: Str,
   features: Features,
   adverb: Str? = none,
 ) -> (Text, Text) {
-  in_full = model(verb, particles, subject, features, adverb)
+  in_full = model_in_full(verb, particles, subject, features, adverb)
+  if features.contractions == :off { return in_full }
+
   text = with_short_negative(in_full.0, subject)
   clause = with_short_negative(in_full.1, subject)
 
   // These are the "has" of "she has a dog" and the "have" of "I ask that she have gone".
   is_main_have = verb == :have and not model_chain(verb, subject, features).has(' ')
-  is_bare = features.mood == :subjunctive and features.tense == :present
+  is_present_subjunctive = features.mood == :subjunctive and features.tense == :present
 
   // "She is" has to be left when the adverb is taken out of "she is already".
-  is_only_verb = not model(verb, particles, subject, features).0.has(' ')
+  is_only_verb = not model_in_full(verb, particles, subject, features).0.has(' ')
 
   may_join = features.contractions == :everywhere
     and ["I", "you", "he", "she", "it", "we", "they"].has(subject)
     and not is_main_have
-    and not is_bare
+    and not is_present_subjunctive
     and not is_only_verb
   (text, if may_join { with_short_pronoun(clause, subject) } else { clause })
 }
@@ -272,7 +276,7 @@ test "every contracted phrase matches the model" {
     for plain in all_features().filter(features => is_english(verb, name, features)) {
       features = Features { ..plain, contractions }
       phrase = verbphrase.build("{verb.name}{particles}", subject, features)
-      expect (phrase.text(), phrase.clause()) == contracted_model(verb, particles, name, features)
+      expect (phrase.text(), phrase.clause()) == model(verb, particles, name, features)
     }
   }
 }
@@ -284,11 +288,7 @@ test "no negative or contracted statement can be mistaken for a base verb" {
     for plain in all_features().filter(features => is_english(verb, name, features)) {
       if plain.is_question { continue }
       features = Features { ..plain, contractions }
-      (text, clause) = if contractions == :off {
-        model(verb, verb.particles, name, features)
-      } else {
-        contracted_model(verb, verb.particles, name, features)
-      }
+      (text, clause) = model(verb, verb.particles, name, features)
 
       if features.is_negative { expect Verb.new(text) fails :not_a_base_form(_) }
       if clause.starts_with("{name}'") { expect Verb.new(clause) fails :not_a_base_form(_) }
@@ -307,11 +307,7 @@ test "given forms are shown in every phrase, and after recasting" {
   for (subject, name) in subjects {
     for plain in all_features().filter(features => is_english(:give, name, features)) {
       features = Features { ..plain, contractions }
-      var expected = if contractions == :off {
-        model(:give, " to Ann", name, features).1
-      } else {
-        contracted_model(:give, " to Ann", name, features).1
-      }
+      var expected = model(:give, " to Ann", name, features).1
 
       for (form, given) in renamed { expected = expected.replace(form, given) }
       expect Phrase.new(verb, subject, features).clause() == expected
@@ -347,8 +343,7 @@ fn event_model(doer: Str, target: Str, features: Features, adverb: Str? = none) 
   }
 
   if not is_english(:give, subject, features) { return none }
-  if features.contractions == :off { return model(:give, tail, subject, features, adverb) }
-  contracted_model(:give, tail, subject, features, adverb)
+  model(:give, tail, subject, features, adverb)
 }
 
 fn shown(make: fn() -> Phrase fails GrammarError) -> (Text, Text)? {
@@ -383,11 +378,7 @@ fn expect_adverb_as_in_model(
   for (subject, name) in subjects {
     for plain in all_features().filter(features => is_english(verb, name, features)) {
       features = Features { ..plain, contractions }
-      expected = if contractions == :off {
-        model(verb, particles, name, features, adverb)
-      } else {
-        contracted_model(verb, particles, name, features, adverb)
-      }
+      expected = model(verb, particles, name, features, adverb)
 
       phrase = verbphrase.build("{verb.name}{particles}", subject, features)
       expect shown(() => phrase.with_adverb(adverb)) == expected
@@ -402,7 +393,7 @@ test "every phrase with an adverb matches the model, whether it's built in its t
   expect_adverb_as_in_model(verb, each(verb.particles, ""), each(Contractions.all), "almost always")
 }
 
-test "so does every phrase with \"still\" or \"probably\"" {
+test "every phrase with \"still\" or \"probably\" matches the model, built or recast" {
   verb = each(Sample.all)
   (particles, adverb) = each((verb.particles, "still"), ("", "PROBABLY"))
   expect_adverb_as_in_model(verb, particles, each(Contractions.all), adverb)

@@ -43,7 +43,7 @@ test "a joined verb is the same as its two words, however it's written" (
   }
 }
 
-test "no other word is split" {
+test "a word that only looks like \"login\" or another joined verb isn't split" {
   front = each("", "re", "co-", "b")
   between = each("", "-", "--", "'")
   ending = each("", "s", "-now")

@@ -41,7 +41,7 @@ test "\"It\" is a pronoun, which keeps its capital and contracts once it's the s
   expect written.turn(:passive).clause() == "It's just been cowritten by Ann"
 }
 
-test "other capitals still leave a pronoun a pronoun" {
+test "a subject pronoun counts as one in any capitals but \"IT\"" {
   (target, object) = each(("It", "it"), ("iT", "it"), ("He", "him"), ("YOU", "you"))
   expect build_with_target("call up", ann, :singular(target), past).clause()
     == "Ann called {object} up"

@@ -32,7 +32,7 @@ const unprefixed = """
   debut decal defeat delay delight demean demon denim depot deposit despot devil rein
   """
 
-test "no other word is taken for a prefix and a verb" {
+test "a word such as \"coupon\" or \"defeat\" isn't taken for a prefix and a verb" {
   for verb in unprefixed.words() { expect_forms(verb, "{verb}ed", "{verb}ing") }
 }
 

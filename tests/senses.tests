@@ -11,7 +11,7 @@ test "\"lie to\" and \"lie about\" have forms of their own" {
     == "is lying About her age"
 }
 
-test "any other \"lie\" keeps \"lay\", and so does one whose past is given" {
+test "\"lie\" gives \"lay\" if neither \"to\" nor \"about\" comes next, or if that past is given" {
   later = each("", " down", " together", " next to him")
   expect build("lie{later}", :she, past).text() == "lay{later}"
 
@@ -65,7 +65,9 @@ test "only a listed phrase has other forms than its verb has alone" {
   }
 }
 
-test "only the very next word counts, whatever the capitals and the spacing" (capitals: u16) {
+test "only the very next word decides the forms of \"lie\", whatever the capitals and the spacing" (
+  capitals: u16,
+) {
   lead = each("", " to ")
   space = each(" ", "\u{a0}\t")
   later = each("", " to", " about him")

@@ -103,7 +103,7 @@ test "a request with several faults in its parties and marks is refused for the 
   expect answer == reason.message
 }
 
-test "a refusal says what's wrong" {
+test "a refusal of a doer, a target or a mark says what's wrong" {
   expect "{GrammarError.blank_doer}" == "the doer is blank"
   expect "{GrammarError.blank_target}" == "the target is blank"
   expect "{GrammarError.active_without_doer}" == "an active phrase needs a doer"
@@ -128,7 +128,7 @@ test "I, you and we are reflexive with themselves, however each is given" {
   expect event_clause("blame", doer, target, passive) fails GrammarError.reflexive_passive
 }
 
-test "any other two parties are different people" {
+test "two third persons are different people, and so are \"I\" and \"we\"" {
   expect event_clause("blame", :she, :she) == "she blames her"
   expect event_clause("blame", :they, :they, passive) == "they are blamed by them"
   expect event_clause("blame", ann, ann) == "Ann blames Ann"
@@ -187,7 +187,7 @@ test "a pronoun or a reflexive comes before a lone particle, and a name comes af
   expect event_clause(verb, ann, :singular("Him"), past) == "Ann {start} {particle} Him"
 }
 
-test "a pronoun comes after any other words" {
+test "a pronoun goes last unless the verb's later words are one particle that it may precede" {
   verb = each(
     "comment on",
     "believe in",

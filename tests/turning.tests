@@ -107,7 +107,7 @@ test "a doer comes before a \"that\" that follows the mark" {
     == "Bo was told that the file was deleted"
 }
 
-test "only the word after the mark decides that, even where it reads badly" {
+test "only the word after the mark decides the doer's place, even where it reads badly" {
   (verb, passive) = each(
     ("give _ that book", "Bo was given by Ann that book"),
     ("send _ a song", "Bo was sent a song by Ann"),

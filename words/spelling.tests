@@ -135,7 +135,7 @@ test "a prefix keeps a short verb's doubled consonant" {
   }
 }
 
-test "no other cluster can follow a prefix" {
+test "the clusters that can follow a prefix are just those that have an example" {
   expect onsets == Set.of(clustered_verbs.map(base => copy base.first_bytes(base.size - 2)))
 }
 
@@ -155,7 +155,7 @@ test "any consonant can begin a short verb" {
   }
 }
 
-test "no other consonant is doubled" {
+test "a last consonant isn't doubled unless it ends a short syllable that's stressed" {
   for base in word_list("""
     rain look help row mix oh dial quail visit open offer edit limit travel cancel develop benefit
     happen syphon début reckon render redden reap reel preen reason reopen revisit revel uncover
