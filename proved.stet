@@ -1,4 +1,7 @@
-// Rules that span several calls. This file is only here for its proofs.
+// The package's promises that span several calls. Each `pub` function here is named for one, and
+// only exists to be proved, so no program calls it. Their lemmas are in proofs/lemmas.stet.
+
+part proofs/lemmas
 
 import unicode
 import ./grammar/chain
@@ -9,6 +12,7 @@ import ./verbphrase { Features, Forms, Parties, Phrase, Subject, Tense, Verb, Vo
 import ./words/forms
 import ./words/verb as verbs
 
+// No verb after the first changes with the subject.
 pub proof fn only_the_first_verb_agrees(
   verb: Verb,
   features: Features,
@@ -18,19 +22,14 @@ pub proof fn only_the_first_verb_agrees(
   claim chain.spell(verb, a, features)[1..] == chain.spell(verb, b, features)[1..]
 }
 
-// So the tests, which try every combination of features on a few verbs, check the helpers of all.
+// Every verb but "be" gets the same helpers. So the tests, which try every combination of features
+// on a few verbs, check the helpers of all.
 pub proof fn only_be_has_other_helpers(a: Verb, b: Verb, agreement: Agreement, features: Features) {
   require (a.forms.base == "be") == (b.forms.base == "be")
 
   spec first = chain.spell(a, agreement, features)
   spec second = chain.spell(b, agreement, features)
   claim first[..first.size - 1] == second[..second.size - 1]
-}
-
-// Says that a text ends with a whole word, and then any tail.
-spec fn ends_with_verb(text: [u8], word: [u8], tail: [u8]) -> Bool {
-  ending = if tail == "" { word } else { word + " " + tail }
-  text == ending or text.ends_with(" " + ending)
 }
 
 // "Be" is left out because a subject or a "not" can follow it, as in "is she".
@@ -61,7 +60,7 @@ pub proof fn listed_forms_reach_the_text(verb: Str, subject: Subject, features: 
 }
 
 // The forms that a caller gives reach the text too, byte for byte, in whichever tense it's recast.
-pub fn show_given_forms(
+pub fn given_forms_reach_the_text(
   given: Forms,
   subject: Subject,
   features: Features,
@@ -86,13 +85,15 @@ pub fn show_given_forms(
   phrase
 }
 
-pub fn recast_and_back(phrase: Phrase, tense: Tense) -> Phrase {
+// A command is left out, since it has no other tense.
+pub fn recasting_back_restores_a_phrase(phrase: Phrase, tense: Tense) -> Phrase {
   claim if phrase.features.mood != :imperative { succeeds and result == phrase }
 
   phrase.recast(tense).recast(phrase.features.tense)
 }
 
-pub fn turn_and_back(phrase: Phrase, voice: Voice) -> Phrase {
+// Any phrase that can be turned can also be turned back.
+pub fn turning_back_restores_a_phrase(phrase: Phrase, voice: Voice) -> Phrase {
   claim if phrase.turn(voice) returns _ { succeeds and result == phrase }
 
   phrase.turn(voice).turn(phrase.features.voice)
@@ -120,24 +121,6 @@ pub proof fn no_mark_or_stray_underscore_is_shown(phrase: Phrase, who: Parties) 
   }
 }
 
-proof fn a_statement_begins_with_its_subject(phrase: Phrase) {
-  require not phrase.features.is_question and phrase.features.mood != :imperative
-  require not party_rules.is_subject_or_object_pronoun(phrase.subject)
-
-  claim phrase.clause().starts_with(phrase.subject.words() + " ")
-}
-
-// The words with a space before each, as they stand at the end of a clause.
-spec fn spaced(words: [[u8]]) -> [u8] {
-  if words.size == 0 { "" } else { " " + words.join(" ") }
-}
-
-proof fn ends_with_two_and_more(before: [[u8]], a: [u8], b: [u8], after: [[u8]]) {
-  spec joined = (before + [a, b] + after).join(" ")
-  spec ending = a + " " + b + spaced(after)
-  claim joined == ending or joined.ends_with(" " + ending)
-}
-
 // Put after "that the file was deleted", a doer would be blamed for deleting it.
 pub proof fn only_a_that_clause_follows_the_doer(phrase: Phrase, doer: Subject) {
   require phrase.parties is some(parties) and parties.doer == doer
@@ -151,7 +134,7 @@ pub proof fn only_a_that_clause_follows_the_doer(phrase: Phrase, doer: Subject) 
     words = party_rules.tail(phrase.verb, parties, :passive)
     before = words[..words.size - said.size - 2]
     prove words == before + ["by", party_rules.as_object(doer)] + said
-    ends_with_two_and_more(before, "by", party_rules.as_object(doer), said)
+    joining_keeps_the_last_words(before, "by", party_rules.as_object(doer), said)
   }
 }
 
@@ -175,55 +158,46 @@ pub proof fn names_keep_their_parts(phrase: Phrase, doer: Subject, target: Subje
   if phrase.features.voice == :passive { only_a_that_clause_follows_the_doer(phrase, doer) }
 }
 
-// Says that a text is another one with whole words put in at one place, and no other change.
-spec fn is_with(longer: [u8], plain: [u8], added: [u8]) -> Bool {
-  longer == added + " " + plain or longer == plain + " " + added or any at in 0..plain.size {
-    plain[at] == ' ' and longer == plain[..at] + " " + added + plain[at..]
-  }
-}
-
-proof fn joins_with(plain: [[u8]], at: Int, added: [u8]) {
-  require plain.size > 0 and 0 <= at <= plain.size
-
-  claim is_with((plain[..at] + [added] + plain[at..]).join(" "), plain.join(" "), added)
-
-  if 0 < at < plain.size { prove plain == plain[..at] + plain[at..] }
-}
-
-proof fn an_adverb_changes_no_word(phrase: Phrase, tail: [u8], adverb: Text, shows_subject: Bool) {
-  spec verbs = chain.spell(phrase.verb, subjects.agreement(phrase.subject), phrase.features)
-  spec plain =
-    rules.in_order(verbs, phrase.verb, tail, none, phrase.subject, phrase.features, shows_subject)
-  spec longer =
-    rules.in_order(verbs, phrase.verb, tail, adverb, phrase.subject, phrase.features, shows_subject)
-
-  claim is_with(longer.join(" "), plain.join(" "), adverb)
-
-  at = if rules.has_adverb_first(verbs, phrase.verb, adverb, phrase.features) {
-    if shows_subject { 1 } else { 0 }
-  } else {
-    plain.size - (verbs.size - 1) - (if tail == "" { 0 } else { 1 })
-  }
-
-  prove longer == plain[..at] + [adverb] + plain[at..]
-  joins_with(plain, at, adverb)
-}
-
 // An adverb is shown once, as it's written, and no word is lost, moved or contracted because of it.
-pub fn add_adverb(plain: Phrase, adverb: Str) -> Phrase {
+pub fn an_adverb_changes_no_other_word(plain: Phrase, adverb: Str) -> Phrase {
   require plain.adverb is none
 
   claim if succeeds {
-    is_with(result.text(), plain.text(), unicode.trim(adverb))
-      and is_with(result.clause(), plain.clause(), unicode.trim(adverb))
+    differs_by_inserting(result.text(), plain.text(), unicode.trim(adverb))
+      and differs_by_inserting(result.clause(), plain.clause(), unicode.trim(adverb))
   }
 
   phrase = plain.with_adverb(adverb)
   if phrase.adverb is some(kept) {
     prove phrase.tail() == plain.tail()
-    proof an_adverb_changes_no_word(plain, plain.tail(), kept, false)
-    proof an_adverb_changes_no_word(plain, plain.tail(), kept, plain.features.mood != :imperative)
+    proof the_rules_only_insert_the_adverb(plain, plain.tail(), kept, false)
+    proof the_rules_only_insert_the_adverb(
+      plain,
+      plain.tail(),
+      kept,
+      plain.features.mood != :imperative,
+    )
   }
 
   phrase
+}
+
+// The rest of this file defines the terms that the promises use.
+
+// Says that a text ends with a whole word, and then any tail.
+spec fn ends_with_verb(text: [u8], word: [u8], tail: [u8]) -> Bool {
+  ending = if tail == "" { word } else { word + " " + tail }
+  text == ending or text.ends_with(" " + ending)
+}
+
+// The words with a space before each, as they stand at the end of a clause.
+spec fn spaced(words: [[u8]]) -> [u8] {
+  if words.size == 0 { "" } else { " " + words.join(" ") }
+}
+
+// Says that a text is another one with whole words put in at one place, and no other change.
+spec fn differs_by_inserting(longer: [u8], plain: [u8], added: [u8]) -> Bool {
+  longer == added + " " + plain or longer == plain + " " + added or any at in 0..plain.size {
+    plain[at] == ' ' and longer == plain[..at] + " " + added + plain[at..]
+  }
 }

@@ -1,6 +1,7 @@
 // Finds a verb's forms: from the list of irregular verbs if it's there, and otherwise by rule.
 
 import ./spelling
+import ./stems
 
 // For "be", these are the forms that go with "he", "she" and "it".
 pub data Forms {
@@ -76,7 +77,7 @@ fn look_up(base: Str, list: Map<Text, Forms>) -> Forms {
   if list.get(base) is some(listed) { return listed }
 
   // "Resend", "colead" and "co-write" go like the listed verb that they end with.
-  for stem in spelling.stems(base, is_co_a_prefix: true) {
+  for stem in stems.if_irregular(base) {
     if list.get(stem) is some(listed) { return listed.with_prefix(base.trim_suffix(stem)) }
   }
 

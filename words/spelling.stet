@@ -1,25 +1,12 @@
 // The spelling rules for a regular verb, in American English. Each takes a base form in lower case.
 
+import ./stems
+
 const consonants = ascii_set("bcdfghjklmnpqrstvwxyz")
 const vowels = ascii_set("aeiouy")
 
 // A final h, w, x or y is never doubled, as in "oohed", "rowed", "fixed" and "played".
 const doubling_consonants = ascii_set("bcdfgklmnprstvz")
-
-// Prefixes that leave a verb's forms alone, so that "unpin" goes like "pin". The first that fits is
-// taken, so "under" comes before "un".
-const prefixes = ["auto", "counter", "fore", "mis", "out", "over", "pre", "re", "under", "un", "up"]
-
-// A word that ends with one of these is a compound, and goes like it, as "hotplug" and "gatekeep"
-// do. "Hop" and "hold" couldn't be here, because of "bishop" and "threshold".
-const compound_endings = word_list("""
-  bag blog break breed build cap cast chat clap crop cut dog drop dwell feed fight flip flop freeze
-  grab gram keep map pad plot plug run scan sell ship shot slap slip snap stab step stop strip swap
-  tag tap think trap trot whip wrap write
-  """)
-
-// No listed verb has more bytes than this.
-const longest_stem = 20
 
 // The consonants that can begin an English syllable, apart from single letters.
 const onsets = Set.of(word_list("""
@@ -49,37 +36,6 @@ const stressed_at_start = ["mister", "resin", "revel"]
 const two_letter_words = ["ad", "at", "if", "in", "on", "op", "um", "up"]
 
 fn word_list(text: Str) -> List<Text> { text.words().map(word => copy word) }
-
-// The verbs that a word may go like, longest first: "co-unzip", "unzip" and "zip". Any that's too
-// long to be listed is left out, or looking them all up could take quadratic time.
-pub fn stems(word: Str, is_co_a_prefix: Bool) -> List<Str> {
-  claim every stem in result { word.ends_with(stem) }
-
-  var found = List<Str>(), rest = word
-  loop {
-    decreases rest.size
-
-    if rest.size <= longest_stem { found.push(rest) }
-    rest = next_stem(rest, is_co_a_prefix) else return found
-  }
-}
-
-// Takes off a prefix or the first part of a compound, as in "rewrite", "co-write" and "hotplug".
-fn next_stem(word: Str, is_co_a_prefix: Bool) -> Str? {
-  claim if result is some(rest) { word.ends_with(rest) and rest.size < word.size }
-
-  for prefix in prefixes {
-    if word.strip_prefix(prefix) is some(rest) { return rest }
-  }
-
-  if is_co_a_prefix and word.strip_prefix("co") is some(rest) { return rest }
-  if word.cut('-').1 is some(rest) { return rest }
-  for ending in compound_endings {
-    if word.size > ending.size and word.ends_with(ending) { return ending }
-  }
-
-  none
-}
 
 // The form for "he", "she" and "it": "stops", "fixes", "tries".
 pub fn third_singular(base: Str) -> Text {
@@ -132,8 +88,7 @@ fn doubles_last_letter(base: Str) -> Bool {
   if word.size == 2 { return two_letter_words.has(word) }
   if short_syllable_onset(word) is not none { return true }
 
-  // Too many words merely begin with "co", as "cover" and "counsel" do.
-  for stem in stems(word, is_co_a_prefix: false) {
+  for stem in stems.if_regular(word) {
     if stressed_at_start.has(stem) { return false }
     if stressed_at_end.has(stem) or is_short_word(stem) { return true }
   }
@@ -141,11 +96,9 @@ fn doubles_last_letter(base: Str) -> Bool {
   false
 }
 
-// A stem has to sound like a word, or "reckon" and "reap" would count as having a prefix. "Up" is
-// the only one that may begin with its vowel, because of "rein" and "upon".
+// A stem has to sound like a word, or "reckon" would count as having a prefix.
 fn is_short_word(stem: Str) -> Bool {
-  if stem == "up" { return true }
-  short_syllable_onset(stem) is some(onset) and (onset.size == 1 or onsets.has(onset))
+  short_syllable_onset(stem) is some(onset) and (onset.size <= 1 or onsets.has(onset))
 }
 
 // If a word is one syllable that ends in a single vowel and a consonant that can be doubled, this

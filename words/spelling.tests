@@ -126,7 +126,7 @@ const clustered_verbs = word_list("""
 
 const known_prefixes = word_list("auto counter fore mis out over pre re un under up")
 
-expect prefixes.all(prefix => known_prefixes.has(prefix))
+expect stems.prefixes.all(prefix => known_prefixes.has(prefix))
 
 test "a prefix keeps a short verb's doubled consonant" {
   prefix = each(known_prefixes)
@@ -210,7 +210,7 @@ test "each ending of a compound has an example" {
   // These are the irregular ones, which forms.tests tries.
   irregular =
     word_list("break breed build cast cut dwell feed fight freeze keep run sell think write")
-  for ending in compound_endings {
+  for ending in stems.compound_endings {
     expect irregular.has(ending) or compound_pasts.any(word => undoubled(word).ends_with(ending))
   }
 }
