@@ -1,9 +1,21 @@
 # verbphrase
 
-A Stet package that turns a base verb into the right English phrase for a tense, person, voice and
-mood, with negation, questions and contractions. Add it to a project with:
+This Stet package turns a base verb into the right English phrase, such as "has been sent", "didn't
+stop" or "is she leaving". It's for programs that write sentences from data, as activity feeds and
+story generators do. You give it a verb, a subject and the features that you want, such as a tense
+or a negative. It chooses the helping verbs, spells each form and puts the words in order.
+
+It goes by rules and lists, and doesn't know what a word means, so read [Limits](#limits) before you
+give it verbs or names that other people choose. The last two sections say
+[what's proved](#whats-proved) and [what's only tested](#whats-only-tested).
+
+## Building a phrase
+Add the package to your project:
 
     stet add PATH/TO/THIS/FOLDER local/verbphrase
+
+Then call `build` with a verb, a subject and any features. This program prints what its comments
+show:
 
 ```stet
 import local/verbphrase { Features }
@@ -23,7 +35,8 @@ fn main() {
 }
 ```
 
-demo/main.stet is a longer example, with an activity feed and a story.
+The later examples on this page go inside that `main`. demo/main.stet is a longer program, with an
+activity feed and a story.
 
 ## Calls
 | Call | What it does |
@@ -42,12 +55,13 @@ demo/main.stet is a longer example, with an activity feed and a story.
 | `phrase.with_adverb(adverb)` | The same phrase with that adverb, in place of any that it had. |
 | `phrase.adverb` | The adverb as it's shown, or `none`. |
 
+## Subjects and features
 A subject is `:i`, `:you`, `:he`, `:she`, `:it`, `:we`, `:they`, `:singular("the parcel")` or
-`:plural("Ann and Bo")`. Capitals and punctuation for a sentence are left to you.
+`:plural("Ann and Bo")`. Text loses the space around it. If it then spells one of those pronouns, in
+any capitals, it agrees and contracts as that pronoun, so `:singular("You")` gives "You have". The
+one exception is "IT", which is a name in every phrase: "IT has replied", "was closed by IT".
 
-Text that spells one of those pronouns counts as that pronoun in any capitals, as "It" and "YOU" do.
-The one exception is "IT", which is a name in every phrase: "IT has replied", "was closed by IT".
-There's no way to say that another is a name, so the surname "He" gives "Ann tagged him".
+Any verb but "be" can be made passive, and any verb can be made progressive.
 
 | Feature | Values, with the default first |
 |-|-|
@@ -65,14 +79,13 @@ There's no way to say that another is a name, so the surname "He" gives "Ann tag
 | subjunctive | were | be | were to be |
 | imperative | | be | |
 
-A call fails with a `VerbError` if the verb is blank or isn't a word, or if it's a helper ("was",
-"must"), a negative ("not", "never", "do not") or a contraction ("don't", "let's"). It fails with a
-`GrammarError` for a blank subject, the passive of "be", a subjunctive question, or a command that's
-a question, isn't in the present or isn't said to "you". `Verb.with_past` and `Verb.with_forms` also
-fail with a `VerbError` for "be", and for a form that isn't one word.
+## Verbs and their spelling
+Give a verb in its base form, with any words that follow it. A "to" before it is dropped. Its
+first word is put in lower case, except by `Verb.with_forms`. Spelling is American, and
+words/irregular.txt lists the irregular verbs.
 
-Spelling is American. words/irregular.txt lists the irregular verbs. Spelling can't always show a
-prefix, so only these are known to leave a verb's forms alone:
+**Prefixes.** Spelling can't always show a prefix, so only these are known to leave a verb's forms
+alone:
 
 | Prefix | What it's known before | Examples |
 |-|-|-|
@@ -82,29 +95,25 @@ prefix, so only these are known to leave a verb's forms alone:
 | de | just the verbs that words/spelling.stet lists | debugged, defatted |
 
 So "cover" and "debit" keep their own forms, and "co-plan" needs its hyphen. A longer verb that's
-listed has its own forms too, as in "relayed" and "countersunk".
+listed has its own forms too, as in "relayed" and "countersunk". Common compounds go like their
+verbs, as in "gatekept" and "hotplugged".
 
-Common compounds go like their verbs, as in "gatekept" and "hotplugged". Another compound or prefix,
-or a rare verb that's stressed at its end, may come out regular or miss its doubled consonant.
-`build` also puts its verb in lower case, so "DM" gives "dmed". `Verb.with_forms` mends these:
+**Joined verbs.** Eleven words are read as a verb and its particle, so that "login" gives "logged
+in": login, logout, logon, logoff, signin, signup, signout, checkin, checkout, setup and backup.
+They may have any capitals, or a hyphen before the particle. `Verb.with_past` splits them too, so
+give it "logged" and not "logged-in". `Verb.with_forms` splits nothing.
+
+**"Lie"** gives "lied" when the very next word is "to" or "about", and otherwise "lay" and "lain".
+
+**Your own forms** mend any verb that the package spells wrongly. To replace just the past and its
+participle, write `Verb.with_past("bear", "bore", "born")`. To replace all five forms, and keep
+their capitals, use `Verb.with_forms`:
 
 ```stet
 dm = verbphrase.Verb.with_forms("DM Ann", "DMs", "DM'd", "DM'd", "DMing")
 typing = verbphrase.Phrase.new(dm, :she, Features { aspect: :progressive })
 Console.print(typing.text())  // is DMing Ann
 ```
-
-"Lie" gives "lied" when the very next word is "to" or "about", and otherwise "lay" and "lain". That
-can be the wrong sense, so for "lay to the north", use
-`Verb.with_past("lie to the north", "lay", "lain")`. Any other verb with two senses has one set of
-forms. The passive of "bear" is "was borne", and `Verb.with_past("bear", "bore", "born")` gives
-"was born".
-
-Eleven words are read as a verb and its particle, so that "login" gives "logged in": login, logout,
-logon, logoff, signin, signup, signout, checkin, checkout, setup and backup. They may have any
-capitals, or a hyphen before the particle. `Verb.with_past` splits them too, so give it "logged" and
-not "logged-in". `Verb.with_forms` splits nothing. Any other first word is taken for a base verb, so
-"sent" gives "sented", and "copy and paste" gives "copied and paste".
 
 ## Who did what to whom
 A feed can build an event once, and tell it both ways:
@@ -136,14 +145,8 @@ With no mark, the object goes last, as in "picked up the boxes". But a pronoun o
 right after the verb if the only later word is up, down, out, off, away or back, or if the verb is
 just "log in", "log on", "sign in" or "check in". Capitals don't matter, and "login" counts too.
 
-The words can't always settle the place. "Turn on" gives "Ann turned on it", which is right for a
-rival and wrong for a lamp, so write "turn _ on" for "Ann turned it on". Likewise "run up" gives
-"ran it up", so write "run up _" for a hill.
-
 **The doer's place** in a passive is last. But if the word straight after the mark is "that", in any
 capitals, "by" and the doer take the mark's place: "Bo was told by Ann that the file was deleted".
-The words can't always settle this either. "Give _ that book" gives "Bo was given by Ann that book",
-and "send _ a song" gives "Bo was sent a song by Ann", as if she had written it.
 
 **An owner's place** is marked by a word "_'s", so "like _'s photo" gives "Ann liked Bo's photo". A
 pronoun becomes my, your, his, her, its, our or their. Where the object would be reflexive, "own"
@@ -153,11 +156,6 @@ it's plural and ends in "s" or "S": "James's", "the admins'".
 Any other "_" has to touch a letter, a digit or another "_", as in "my_file" and "__". Otherwise
 it's stray, as in "tag _, too", or in "_’s" with a curly apostrophe. A phrase with no target has no
 marks, and shows every "_" as you wrote it.
-
-Building or turning fails with a `GrammarError` for a blank doer or target, a verb with more than
-one mark or with a stray "_", an active with no doer, a reflexive doer, or the passive of a phrase
-that has "_'s" or whose object would be reflexive. It also fails wherever `build` would for that
-subject. A phrase with no target can't be turned into the other voice.
 
 ## Adverbs
 Any phrase can carry one adverb, with or without a target:
@@ -170,9 +168,8 @@ Console.print(joined.recast(:future).clause())  // Ann will just join
 ```
 
 It may be several words, such as "almost always". It's written as you give it, without the space
-around it, and a blank one fails with `GrammarError.blank_adverb`. It changes no other word, so
-"never" brings no "do": "she never stops". Recasting and turning keep it, and place it afresh by the
-first row that fits:
+around it. It changes no other word, so "never" brings no "do": "she never stops". Recasting and
+turning keep it, and place it afresh by the first row that fits:
 
 | The phrase | The adverb goes | Example |
 |-|-|-|
@@ -188,6 +185,64 @@ certainly left" and "won't most probably come". It also leaves out a phrase whos
 not", since an adverb changes no other word: "I'm not still waiting", or "am not still waiting"
 without its subject. With `contractions: :negatives` that's "I still am not waiting".
 
+## Refusals
+A call fails when English has no such phrase, and `"{error}"` says why in plain words.
+
+- **A verb** is refused with a `VerbError` if it's blank or isn't a word, or if it's a helper
+  ("was", "must"), a negative ("not", "never", "do not") or a contraction ("don't", "let's").
+  `Verb.with_past` and `Verb.with_forms` also refuse "be", and a form that isn't one word.
+- **Any phrase** is refused with a `GrammarError` for a blank subject, the passive of "be", a
+  subjunctive question, or a command that's a question, isn't in the present or isn't said to "you".
+- **A phrase with a target,** whether you build it or turn it, is also refused with a `GrammarError`
+  for a blank doer or target, a verb with more than one mark or with a stray "_", an active with no
+  doer, a reflexive doer, or the passive of a phrase that has "_'s" or whose object would be
+  reflexive.
+- **A phrase with no target** can't be turned into the other voice, and gives
+  `GrammarError.no_target`.
+- **A blank adverb** gives `GrammarError.blank_adverb`.
+
+## Limits
+Unless a line here says that something is refused, you get the phrase shown, with no error.
+
+**What it doesn't build**
+- There are no modals such as "can", and no questions with "who" or "what". "Can" and "will" are
+  read as ordinary verbs, as in "cans peaches", so "will go" gives "wills go".
+- A sentence's capitals and punctuation are left to you.
+- It can only recast a `Phrase`, since text alone is ambiguous: "put" is present or past.
+
+**Reading the verb**
+- It doesn't check that the first word is an English base verb, and inflects no other word. So
+  "sent" gives "sented", and "copy and paste" gives "copied and paste".
+- "+1" and "@mention" aren't words, so they're refused even if you give all five forms.
+
+**Spelling,** which you can mend by giving your own forms
+- A hyphenated verb goes like its last part, unless it's split as "log-in" is. That gives
+  "pogo-stuck", "opt-inned" and "re-logined".
+- A rare spelling may get the wrong ending, as in "teches", and "swinging" for "swinge".
+- An unlisted compound or prefix, or a rare verb that's stressed at its end, may come out regular or
+  miss its doubled consonant.
+- A verb loses its capitals, so "DM" gives "dmed".
+- A verb with two senses may get the wrong one. "Lie to the north" gives "lied to the north". Any
+  other such verb has one set of forms, so the passive of "bear" is "was borne" and not "was born".
+
+**Names and pronouns**
+- Only a whole party is read as a pronoun, so the doer "Bo and I" gives "by Bo and I".
+- "Themself", "oneself" and "each other" aren't reflexives, so a passive makes them its subject.
+- "Them", "me" and the other object forms only count as pronouns in a phrase with a target. Without
+  one, you get "them has left".
+- Apart from "IT", a name that's spelled like a subject pronoun is taken for it, so the surname "He"
+  gives "Ann tagged him".
+- A name of only zero-width spaces isn't blank, so a phrase may seem to name nobody.
+
+**The words around the verb**
+- They aren't adjusted to suit the phrase, so you can get "Bo was made leave by Ann", "does not
+  never stop" and "she not yet left".
+- They can't always settle the object's place. "Turn on" gives "Ann turned on it", which is right
+  for a rival and wrong for a lamp, so write "turn _ on" for "Ann turned it on". Likewise "run up"
+  gives "ran it up", so write "run up _" for a hill.
+- Nor can they always settle the doer's place. "Give _ that book" gives "Bo was given by Ann that
+  book", and "send _ a song" gives "Bo was sent a song by Ann", as if she had written it.
+
 ## What's proved
 These hold for every verb, subject and combination of features. grammar/rules.stet and
 grammar/party_rules.stet state most of them, and proved.stet has those that span several calls.
@@ -197,9 +252,8 @@ right helping verbs. So in "has been sent", it's proved that the past participle
 it's spelled "sent", and that the helpers are "has been", is only tested.
 
 **Verbs**
-- `build` fails in just the cases listed under Calls, and otherwise keeps the subject and the
-  features that you gave it. It doesn't check that a verb is English. It takes "can", "will", "do"
-  and "have" for main verbs, so "will go" gives "wills go".
+- `build` fails in just the cases that "Refusals" lists for a verb and for any phrase. Otherwise it
+  keeps the subject and the features that you gave it.
 - The verb is your first word in lower case, after any "to", and the later words are its particles.
   If the first word is split, as "login" is, its second part is the first particle, and only a
   hyphen is lost.
@@ -232,9 +286,10 @@ it's spelled "sent", and that the helpers are "has been", is only tested.
   every other feature. It only fails for a command, and recasting back restores any other phrase.
 
 **Doers and targets**
-- Building with a target and turning fail in just the cases under "Who did what to whom". The
-  subject, the pronouns, the reflexives, the possessives and the target's place are as described
-  there. So the doer and the target each have one place in the clause, apart from a command's "you".
+- Building with a target and turning fail in just the cases under "Refusals".
+- The subject, the pronouns, the reflexives, the possessives and the target's place are as "Who did
+  what to whom" describes. So the doer and the target each have one place in the clause, apart from
+  a command's "you".
 - A doer or a target that isn't a pronoun only loses the space around it. But I, you, he, she, it,
   we and they count as pronouns in any capitals other than "IT", even if you mean a name.
 - None of the verb's later words is shown if it's a mark or has a stray "_".

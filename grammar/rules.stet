@@ -1,6 +1,6 @@
-// The rules of NOTES.md, stated about written words, for claims to use. They only share
-// `Subject.words` with the code that they judge. Don't merge the two, or one slip would change
-// both.
+// The rules of NOTES.md and README.md, stated about written words, for claims to use. They only
+// share `Subject.words` with the code that they judge. Don't merge the two, or one slip would
+// change both.
 
 import ../words/forms { Forms }
 import ../words/verb { Verb }
