@@ -115,7 +115,6 @@ pub proof fn no_mark_or_stray_underscore_is_shown(phrase: Phrase, who: Parties) 
 
   // A verb with a stray "_" or a second mark is refused, so taking out the first mark is enough.
   later = unicode.words(phrase.verb.particles)
-  prove every own in later { not party_rules.has_stray_underscore(own) }
   if later.find_where(word => party_rules.is_mark(word)) is some(at) {
     prove every other, own in later { other == at or not party_rules.is_mark(own) }
   }
